@@ -1,0 +1,13 @@
+# Notes
+
+## Open questions
+- **Is a target met when there was no traffic?** SPEC.md doesn't say. Silence may be an outage, so an empty summary gives no verdict and no percentile, but an error that the daemon can page on.
+- **Should summaries of different accuracies merge?** Today they're refused unless their buckets are the same, so changing the fleet's accuracy means changing it on every server and the collector together.
+
+## Rules that must always hold
+1. Every percentile is within the relative error that I asked for.
+2. Merging summaries, in any order, gives the same answers as recording everything in one place.
+3. I'm never told that a target was met when it wasn't, or missed when it wasn't. It's only too close to call when the buckets can't tell.
+4. Every response time is counted exactly once, even zero or an absurdly long one.
+5. A damaged summary is refused, and a refused batch or summary changes nothing.
+6. No input crashes my daemon.

@@ -1,0 +1,1 @@
+// Folds response times into small summaries that can be merged across a fleet.
