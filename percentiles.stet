@@ -1,1 +1,107 @@
 // Folds response times into small summaries that can be merged across a fleet.
+
+import ./buckets { Precision, Time }
+
+// A panic would cost the daemon its summary.
+must not panic
+
+// A percentage, such as 99.9.
+pub type Percent = Decimal(6)
+
+const whole: Percent = 100
+
+// The finest relative error that a summary can be asked for. It needs buckets.max_precision.
+const min_error: Percent = 0.01
+
+type Count = Int where 0 <= it
+
+// Why a call was refused. A call that's refused changes nothing.
+pub type Problem =
+  // The relative error isn't from 0.01% to 100%.
+  | bad_error
+  // The batch has a time below zero.
+  | negative_time
+  // The summary would hold more than 2^63 - 1 times.
+  | too_many
+
+// Counts how many response times fell in each bucket. Its size depends only on its accuracy.
+pub type Summary {
+  pub readonly precision: Precision,
+  pub readonly counts: List<Count>,
+  pub readonly total: Count,
+} where counts.size == buckets.count(precision)
+  claim @total == @counts.sum()
+
+// Returns an empty summary, whose percentiles will be off by at most `error` of their true value.
+export fn Summary.new(error: Percent) -> Summary fails Problem {
+  claim succeeds == (min_error <= error <= whole)
+  claim if succeeds {
+    result.total == 0 and every count in result.counts { count == 0 }
+  }
+
+  claim if succeeds { is_fine_enough(result.precision, error) }
+
+  if not (min_error <= error <= whole) { fail :bad_error }
+  precision = coarsest_precision(error)
+  Summary { precision, counts: List.filled(buckets.count(precision), 0), total: 0 }
+}
+
+fn coarsest_precision(error: Percent) -> Precision {
+  require min_error <= error <= whole
+  claim is_fine_enough(result, error)
+
+  for precision in 0..buckets.max_precision {
+    if is_fine_enough(precision, error) { return precision }
+  }
+
+  buckets.max_precision
+}
+
+fn is_fine_enough(precision: Precision, error: Percent) -> Bool {
+  require min_error <= error <= whole
+
+  error.units * (2 << precision) >= whole.units
+}
+
+// Adds a batch of response times, in nanoseconds. It records all of them or none.
+export fn Summary.record(edit self, times: [Int]) fails Problem {
+  claim fails == (times.any(time => time < 0) or old @total + times.size > Int.max_value())
+  claim if fails { identical(self, old self) }
+  claim @precision == old @precision
+  claim if succeeds { @total == old @total + times.size }
+  claim if succeeds {
+    every bucket, count in @counts {
+      count == (old @counts)[bucket] + count_in(@precision, bucket, times)
+    }
+  }
+
+  if times.any(time => time < 0) { fail :negative_time }
+  total = @total.checked_add(times.size) else fail :too_many
+  for at, time in times {
+    invariant @counts.sum() == @total + at
+    invariant every bucket, count in @counts {
+      count == (old @counts)[bucket] + count_in(@precision, bucket, times[..at])
+    }
+
+    @counts[buckets.holding(@precision, time)] += 1
+  }
+
+  @total = total
+}
+
+// How many of the times belong in a bucket.
+pub spec fn count_in(precision: Precision, bucket: Int, times: [Int]) -> Int {
+  times.count(time => 0 <= time <= Int.max_value() and buckets.holding(precision, time) == bucket)
+}
+
+// Returns how many response times the summary holds.
+export fn Summary.count(self) -> Int { @total }
+
+// Forgets every response time, to start a new period at the same accuracy.
+export fn Summary.clear(edit self) {
+  claim @precision == old @precision
+  claim @total == 0 and every count in @counts { count == 0 }
+
+  @counts.fill(0)
+  @total = 0
+}
