@@ -23,6 +23,14 @@ pub type Problem =
   | negative_time
   // The summary would hold more than 2^63 - 1 times.
   | too_many
+  // The percentage is out of range.
+  | bad_percent
+  // There are no response times to answer from.
+  | empty
+
+// A percentile, in nanoseconds. `time` is within the summary's error of the true percentile, which
+// is certain to be from `at_least` to `at_most`.
+pub data Estimate { time: Int, at_least: Int, at_most: Int }
 
 // Counts how many response times fell in each bucket. Its size depends only on its accuracy.
 pub type Summary {
@@ -104,4 +112,44 @@ export fn Summary.clear(edit self) {
 
   @counts.fill(0)
   @total = 0
+}
+
+// Estimates the shortest recorded time that at least `percent` of the times don't exceed. So 0 asks
+// for the fastest response, and 100 for the slowest.
+export fn Summary.percentile(self, percent: Percent) -> Estimate fails Problem {
+  claim succeeds == (0 <= percent <= whole and @total > 0)
+
+  if not (0 <= percent <= whole) { fail :bad_percent }
+  if @total == 0 { fail :empty }
+  bucket = @bucket_at(rank_of(percent, @total))
+  Estimate {
+    time: buckets.middle(@precision, bucket),
+    at_least: buckets.lowest(@precision, bucket),
+    at_most: buckets.highest(@precision, bucket),
+  }
+}
+
+// Returns a percentile's position among `total` sorted times, counting from 1.
+fn rank_of(percent: Percent, total: Count) -> Int {
+  require 0 <= percent <= whole, total > 0
+  claim 1 <= result <= total
+
+  max(total.mul_div(percent.units, whole.units, :ceiling) else never, 1)
+}
+
+// Returns the bucket that holds the time at a position, counting from 1.
+fn Summary.bucket_at(self, rank: Int) -> Size {
+  require 1 <= rank <= @total
+  claim result < @counts.size
+  claim @counts[..result].sum() < rank <= @counts[..result + 1].sum()
+
+  var remaining = rank
+  for bucket, count in @counts {
+    invariant remaining >= 1 and remaining == rank - @counts[..bucket].sum()
+
+    if remaining <= count { return bucket }
+    remaining -= count
+  }
+
+  never
 }

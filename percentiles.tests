@@ -34,3 +34,55 @@ test "a cleared summary is like a new one" {
   summary.clear()
   expect summary == Summary(1)
 }
+
+test "a percentile is the nearest rank, with no interpolation" {
+  summary = summary_of([40, 10, 30, 20])
+  percents: List<Percent> = [0, 25, 25.000001, 50, 75, 99.9, 100]
+  expect percents.map(percent => summary.percentile(percent).time) == [10, 10, 20, 20, 30, 40, 40]
+}
+
+test "the 99.9th percentile of a thousand times leaves out just the slowest" {
+  summary = summary_of(List.filled(999, 0) + [100])
+  expect summary.percentile(99.9).time == 0
+  expect summary.percentile(99.900001).time == 100
+}
+
+test "the longest time has a percentile" {
+  expect summary_of([Int.max_value()]).percentile(50).at_most == Int.max_value()
+}
+
+test "a percentile needs some times, and a percentage from 0 to 100" {
+  expect Summary(1).percentile(50) fails :empty
+  expect summary_of([1]).percentile(-0.000001) fails :bad_percent
+  expect summary_of([1]).percentile(100.000001) fails :bad_percent
+}
+
+// Generated numbers tend to be small, so a Sample spreads them over every magnitude.
+data Sample { digits: u16, scale: Scale }
+type Scale = Int where 0 <= it <= 47
+type Samples = List<Sample> where it.size > 0
+type Hundredths = Int where 1 <= it <= 10_000
+
+fn times_of(samples: [Sample]) -> List<Int> {
+  samples.map(sample => Int(sample.digits) << sample.scale)
+}
+
+fn percent_of(hundredths: Hundredths) -> Percent { Percent.units(hundredths * 10_000) }
+
+// The plain way to find a percentile, which keeps every time.
+fn true_percentile(times: [Int], hundredths: Hundredths) -> Int {
+  for at, time in times.sorted() {
+    if (at + 1) * 10_000 >= hundredths * times.size { return time }
+  }
+
+  panic("there are no times")
+}
+
+test "a percentile is within the error of the true one" (samples: Samples, asked: Hundredths) {
+  error = each(10_000, 500, 100, 10)
+  times = times_of(samples)
+  estimate = summary_of(times, percent_of(error)).percentile(percent_of(asked))
+  truth = true_percentile(times, asked)
+  expect estimate.at_least <= truth <= estimate.at_most
+  expect i128((estimate.time - truth).abs()) * 10_000 <= i128(truth) * error
+}
