@@ -27,10 +27,19 @@ pub type Problem =
   | bad_percent
   // There are no response times to answer from.
   | empty
+  // The target's limit is below zero.
+  | negative_limit
 
 // A percentile, in nanoseconds. `time` is within the summary's error of the true percentile, which
 // is certain to be from `at_least` to `at_most`.
 pub data Estimate { time: Int, at_least: Int, at_most: Int }
+
+// Whether a latency target was met.
+pub type Verdict =
+  // The summary can't tell, since the limit is inside the percentile's bucket.
+  | too_close
+  | met
+  | missed
 
 // Counts how many response times fell in each bucket. Its size depends only on its accuracy.
 pub type Summary {
@@ -152,4 +161,23 @@ fn Summary.bucket_at(self, rank: Int) -> Size {
   }
 
   never
+}
+
+// Judges the target that at least `percent` of responses take no longer than `limit` nanoseconds.
+// A target of 0% is refused, since it's met whatever happens, and so can only be a mistake.
+export fn Summary.check(self, percent: Percent, limit: Int) -> Verdict fails Problem {
+  claim succeeds == (0 < percent <= whole and limit >= 0 and @total > 0)
+
+  if percent <= 0 { fail :bad_percent }
+  if limit < 0 { fail :negative_limit }
+
+  // The estimated time may be on the wrong side of the limit, so only the bounds can decide.
+  estimate = @percentile(percent)
+  if estimate.at_most <= limit {
+    :met
+  } else if estimate.at_least > limit {
+    :missed
+  } else {
+    :too_close
+  }
 }

@@ -86,3 +86,41 @@ test "a percentile is within the error of the true one" (samples: Samples, asked
   expect estimate.at_least <= truth <= estimate.at_most
   expect i128((estimate.time - truth).abs()) * 10_000 <= i128(truth) * error
 }
+
+test "a verdict changes at the edges of the percentile's bucket" {
+  summary = summary_of([1003])  // At 1%, its bucket is from 1000 to 1007.
+  expect summary.check(99, 999) == :missed
+  expect summary.check(99, 1000) == :too_close
+  expect summary.check(99, 1006) == :too_close
+  expect summary.check(99, 1007) == :met
+}
+
+test "a target is met by exactly its share, and missed by one response less" {
+  summary = summary_of(List.filled(99, 10) + [5000])
+  expect summary.check(99, 10) == :met
+  expect summary.check(99.000001, 10) == :missed
+}
+
+test "silence isn't called a met target" {
+  expect Summary(1).check(99, Int.max_value()) fails :empty
+}
+
+test "a target that makes no sense is refused" {
+  summary = summary_of([0])
+  expect summary.check(0, 10) fails :bad_percent
+  expect summary.check(100.000001, 10) fails :bad_percent
+  expect summary.check(99, -1) fails :negative_limit
+  expect summary.check(100, 0) == :met
+}
+
+test "a verdict agrees with the times themselves" (samples: Samples, asked: Hundredths) {
+  times = times_of(samples)
+  truth = true_percentile(times, asked)
+  limit = truth.saturating_add(each(-truth / 40, -truth / 200, -min(truth, 1), 0, truth / 40))
+  is_met = times.count(time => time <= limit) * 10_000 >= asked * times.size
+  match summary_of(times).check(percent_of(asked), limit) {
+    :met => expect is_met
+    :missed => expect not is_met
+    :too_close => expect (limit - truth).abs() <= truth / 50
+  }
+}
