@@ -130,7 +130,7 @@ export fn Summary.percentile(self, percent: Percent) -> Estimate fails Problem {
 
   if not (0 <= percent <= whole) { fail :bad_percent }
   if @total == 0 { fail :empty }
-  bucket = @bucket_at(rank_of(percent, @total))
+  bucket = @percentile_bucket(percent)
   Estimate {
     time: buckets.middle(@precision, bucket),
     at_least: buckets.lowest(@precision, bucket),
@@ -146,12 +146,13 @@ fn rank_of(percent: Percent, total: Count) -> Int {
   max(total.mul_div(percent.units, whole.units, :ceiling) else never, 1)
 }
 
-// Returns the bucket that holds the time at a position, counting from 1.
-fn Summary.bucket_at(self, rank: Int) -> Size {
-  require 1 <= rank <= @total
+// Returns the bucket that holds a percentile.
+pub fn Summary.percentile_bucket(self, percent: Percent) -> Size {
+  require 0 <= percent <= whole, @total > 0
   claim result < @counts.size
-  claim @counts[..result].sum() < rank <= @counts[..result + 1].sum()
+  claim @counts[..result].sum() < rank_of(percent, @total) <= @counts[..result + 1].sum()
 
+  rank = rank_of(percent, @total)
   var remaining = rank
   for bucket, count in @counts {
     invariant remaining >= 1 and remaining == rank - @counts[..bucket].sum()

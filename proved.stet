@@ -1,0 +1,113 @@
+// The rules in NOTES.md, stated about the response times themselves, which a summary doesn't keep.
+
+part proofs/ranks
+
+import ./buckets { Precision, Time }
+import ./percentiles { Percent, Summary, count_in }
+
+const whole: Percent = 100
+
+// Whether the summary is the one that recording these times would give.
+pub spec fn summarizes(summary: Summary, times: [Int]) -> Bool {
+  summary.total == times.size
+    and (every time in times { 0 <= time <= Int.max_value() })
+    and every bucket, count in summary.counts {
+      count == count_in(summary.precision, bucket, times)
+    }
+}
+
+// Whether at least `percent` of the times are no longer than the limit.
+pub spec fn meets(times: [Int], percent: Percent, limit: Int) -> Bool {
+  count_up_to(times, limit) * whole.units >= percent.units * times.size
+}
+
+pub spec fn count_up_to(times: [Int], limit: Int) -> Int { times.count(time => time <= limit) }
+
+// Whether `time` is the shortest of the times that at least `percent` of them don't exceed.
+pub spec fn is_percentile(times: [Int], percent: Percent, time: Int) -> Bool {
+  times.has(time)
+    and meets(times, percent, time)
+    and (count_up_to(times, time - 1) == 0 or not meets(times, percent, time - 1))
+}
+
+// Whether the summary has the accuracy of a new one that was asked for this error.
+pub fn was_made_for(summary: Summary, error: Percent) -> Bool {
+  fresh = Summary(error) catch _ { return false }
+  summary.precision == fresh.precision
+}
+
+pub proof fn a_new_summary_has_no_times(error: Percent) {
+  claim if Summary(error) returns summary { summarizes(summary, []) }
+}
+
+pub fn recording_counts_each_time_once(
+  take summary: Summary,
+  earlier: [Int],
+  batch: [Int],
+) -> ProofOnly<Bool> {
+  proved require summarizes(summary, earlier)
+  claim result
+
+  summary.record(batch) catch _ { return proof_only(summarizes(summary, earlier)) }
+  proof_only(summarizes(summary, earlier + batch))
+}
+
+pub proof fn a_percentile_is_within_the_error(
+  summary: Summary,
+  error: Percent,
+  times: [Int],
+  percent: Percent,
+  truth: Int,
+) {
+  require was_made_for(summary, error), summarizes(summary, times)
+  require 0 <= percent <= whole, is_percentile(times, percent, truth)
+  claim summary.percentile(percent).at_least <= truth <= summary.percentile(percent).at_most
+  claim (summary.percentile(percent).time - truth) * whole.units <= truth * error.units
+  claim (truth - summary.percentile(percent).time) * whole.units <= truth * error.units
+
+  percentile_is_in_its_bucket(summary, times, percent, truth)
+  bucket = summary.percentile_bucket(percent)
+  buckets.middle_is_close(summary.precision, bucket, truth)
+  scale_error(summary.percentile(percent).time - truth, truth, 2 << summary.precision, error.units)
+  scale_error(truth - summary.percentile(percent).time, truth, 2 << summary.precision, error.units)
+}
+
+pub proof fn a_verdict_is_never_wrong(
+  summary: Summary,
+  times: [Int],
+  percent: Percent,
+  limit: Int,
+) {
+  require summarizes(summary, times), times.size > 0, 0 < percent <= whole, limit >= 0
+  claim if summary.check(percent, limit) == :met { meets(times, percent, limit) }
+  claim if summary.check(percent, limit) == :missed { not meets(times, percent, limit) }
+
+  bucket = summary.percentile_bucket(percent)
+  counts_at_edges(summary, times, bucket)
+  count_grows(times, buckets.highest(summary.precision, bucket), limit)
+  count_grows(times, limit, buckets.lowest(summary.precision, bucket) - 1)
+}
+
+// A target is only too close to call if the true percentile is in the same bucket as both the limit
+// and the first time that's over it.
+pub proof fn a_verdict_is_given_if_it_can_be(
+  summary: Summary,
+  times: [Int],
+  percent: Percent,
+  limit: Int,
+  truth: Int,
+) {
+  require summarizes(summary, times), 0 < percent <= whole, limit >= 0
+  require is_percentile(times, percent, truth)
+  claim if summary.check(percent, limit) == :too_close {
+    limit < Int.max_value()
+      and buckets.holding(summary.precision, limit) == buckets.holding(summary.precision, truth)
+      and buckets.holding(summary.precision, limit + 1) == buckets.holding(summary.precision, truth)
+  }
+
+  percentile_is_in_its_bucket(summary, times, percent, truth)
+  bucket = summary.percentile_bucket(percent)
+  side_of_bucket(summary.precision, bucket, truth)
+  side_of_bucket(summary.precision, bucket, limit)
+  if limit < Int.max_value() { side_of_bucket(summary.precision, bucket, limit + 1) }
+}
