@@ -1,6 +1,7 @@
 // Folds response times into small summaries that can be merged across a fleet.
 
-import ./buckets { Precision, Time }
+import ./buckets { Precision }
+import ./wire { Entry, Packet }
 
 // A panic would cost the daemon its summary.
 must not panic
@@ -29,6 +30,12 @@ pub type Problem =
   | empty
   // The target's limit is below zero.
   | negative_limit
+  // The bytes aren't an intact summary.
+  | damaged
+  // The bytes are intact, but in a format that this build doesn't know.
+  | unknown_format
+  // The bytes are a summary that was made for a different error, and has different buckets.
+  | different_accuracy
 
 // A percentile, in nanoseconds. `time` is within the summary's error of the true percentile, which
 // is certain to be from `at_least` to `at_most`.
@@ -181,4 +188,84 @@ export fn Summary.check(self, percent: Percent, limit: Int) -> Verdict fails Pro
   } else {
     :too_close
   }
+}
+
+// Returns the summary as bytes that `merge` accepts. Equal summaries give equal bytes.
+export fn Summary.to_bytes(self) -> List<u8> { wire.encode(@to_packet()) }
+
+pub fn Summary.to_packet(self) -> Packet {
+  claim result.precision == @precision and total_of(result.entries) == @total
+  claim every bucket, count in @counts { total_in(bucket, result.entries) == count }
+
+  var entries = List<Entry>()
+  for bucket, count in @counts {
+    invariant every entry in entries { entry.bucket < bucket }
+    invariant total_of(entries) == @counts[..bucket].sum()
+    invariant every other in 0..@counts.size {
+      total_in(other, entries) == if other < bucket { @counts[other] } else { 0 }
+    }
+
+    if count > 0 { entries.push(Entry { bucket, count }) }
+  }
+
+  Packet { precision: @precision, entries }
+}
+
+// Adds the response times of another summary, which is given as its bytes. It adds all or none.
+export fn Summary.merge(edit self, data: [u8]) fails Problem {
+  claim if fails { identical(self, old self) }
+  claim @precision == old @precision
+  claim if succeeds { wire.decode(data) returns _ }
+  claim if wire.decode(data) returns packet {
+    succeeds
+      == (packet.precision == @precision
+        and old @total + total_of(packet.entries) <= Int.max_value())
+  }
+
+  claim if succeeds and wire.decode(data) returns packet {
+    @total == old @total + total_of(packet.entries) and every bucket, count in @counts {
+      count == (old @counts)[bucket] + total_in(bucket, packet.entries)
+    }
+  }
+
+  packet = wire.decode(data) catch e {
+    fail match e {
+      :damaged => Problem.damaged
+      :unknown_format => Problem.unknown_format
+    }
+  }
+
+  if packet.precision != @precision { fail :different_accuracy }
+  total = total_after(@total, packet.entries) else fail :too_many
+  for at, entry in packet.entries {
+    invariant @counts.sum() == @total + total_of(packet.entries[..at])
+    invariant every bucket, count in @counts {
+      count == (old @counts)[bucket] + total_in(bucket, packet.entries[..at])
+    }
+
+    @counts[entry.bucket] += entry.count
+  }
+
+  @total = total
+}
+
+// Returns none if the new total wouldn't fit.
+fn total_after(start: Count, entries: [Entry]) -> Count? {
+  claim (result is none) == (start + total_of(entries) > Int.max_value())
+  claim if result is some(sum) { sum == start + total_of(entries) }
+
+  var total = start
+  for at, entry in entries {
+    invariant total == start + total_of(entries[..at])
+
+    total = try total.checked_add(entry.count)
+  }
+
+  total
+}
+
+pub spec fn total_of(entries: [Entry]) -> Int { entries.sum(entry => entry.count) }
+
+pub spec fn total_in(bucket: Int, entries: [Entry]) -> Int {
+  entries.sum(entry => if entry.bucket == bucket { entry.count } else { 0 })
 }

@@ -1,3 +1,5 @@
+import random
+
 fn summary_of(times: [Int], error: Percent = 1) -> Summary {
   var summary = Summary(error)
   summary.record(times)
@@ -123,4 +125,51 @@ test "a verdict agrees with the times themselves" (samples: Samples, asked: Hund
     :missed => expect not is_met
     :too_close => expect (limit - truth).abs() <= truth / 50
   }
+}
+
+fn merged(parts: [List<u8>]) -> Summary {
+  var fleet = Summary(1)
+  for part in parts { fleet.merge(part) }
+  fleet
+}
+
+test "merging in any order is like recording in one place" (
+  servers: List<List<Sample>>,
+  seed: u64,
+) {
+  var parts = servers.map(samples => summary_of(times_of(samples)).to_bytes())
+  var rng = random.new(seed)
+  rng.shuffle(edit parts)
+  half = parts.size / 2
+  by_region = merged([merged(parts[half..]).to_bytes(), merged(parts[..half]).to_bytes()])
+
+  in_one_place = summary_of(servers.flat_map(samples => times_of(samples)))
+  expect merged(parts) == in_one_place
+  expect by_region == in_one_place
+}
+
+test "a refused summary changes nothing" {
+  var fleet = summary_of([5, 5000])
+  var damaged = summary_of([7]).to_bytes()
+  damaged[12] ^= 1
+  expect fleet.merge(damaged) fails :damaged
+  expect fleet.merge([]) fails :damaged
+  expect fleet.merge(summary_of([7], 5).to_bytes()) fails :different_accuracy
+  expect fleet.merge(summary_of([7], 0.1).to_bytes()) fails :different_accuracy
+  expect fleet == summary_of([5, 5000])
+}
+
+fn bytes_of(entries: [Entry]) -> List<u8> { wire.encode(Packet { precision: 6, entries }) }
+
+test "a summary can be filled to the last count, and no further" {
+  most = Entry { bucket: 1, count: Int.max_value() - 1 }
+  var fleet = summary_of([100])
+  expect fleet.merge(bytes_of([most, Entry { bucket: 2, count: 1 }])) fails :too_many
+  expect fleet == summary_of([100])
+
+  fleet.merge(bytes_of([most]))
+  expect fleet.record([1]) fails :too_many
+  expect fleet.count() == Int.max_value()
+  expect fleet.percentile(99.999999).time == 1 and fleet.percentile(100).time == 100
+  expect merged([fleet.to_bytes()]) == fleet
 }

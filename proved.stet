@@ -52,6 +52,32 @@ pub fn recording_counts_each_time_once(
   proof_only(summarizes(summary, earlier + batch))
 }
 
+// Bytes from a summary of the same accuracy are always accepted, if there's room to count them.
+pub fn merging_counts_each_time_once(
+  take fleet: Summary,
+  fleet_times: [Int],
+  server: Summary,
+  server_times: [Int],
+) -> ProofOnly<Bool> {
+  proved require summarizes(fleet, fleet_times), summarizes(server, server_times)
+  proved require fleet.precision == server.precision
+  claim result
+
+  fleet.merge(server.to_bytes()) catch _ {
+    return proof_only(fleet.total + server.total > Int.max_value())
+  }
+
+  proof_only(summarizes(fleet, fleet_times + server_times))
+}
+
+// Two summaries of the same times are equal, and so give the same answers, whatever order of
+// records and merges made them.
+pub proof fn order_makes_no_difference(a: Summary, a_times: [Int], b: Summary, b_times: [Int]) {
+  require summarizes(a, a_times), summarizes(b, b_times)
+  require a.precision == b.precision, is_permutation(a_times, b_times)
+  claim identical(a, b)
+}
+
 pub proof fn a_percentile_is_within_the_error(
   summary: Summary,
   error: Percent,
