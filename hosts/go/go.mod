@@ -1,0 +1,3 @@
+module fleetwide
+
+go 1.24

@@ -1,0 +1,91 @@
+package percentiles
+
+// #cgo LDFLAGS: ${SRCDIR}/lib/libpercentiles.a
+// #include "lib/percentiles.h"
+import "C"
+
+import (
+	_ "embed"
+	"fmt"
+	"runtime"
+	"sync"
+)
+
+// Go's cache doesn't look at an archive in LDFLAGS, so this makes it notice a new build.
+//
+//go:embed lib/libpercentiles.a
+var _ string
+
+type (
+	handle = C.percentiles_Summary
+	status = C.percentiles_TryStatus
+)
+
+// A Summary counts response times in logarithmic buckets. Make one with New. Any number of
+// goroutines may use it at once.
+type Summary struct {
+	lock    sync.RWMutex
+	handle  *handle // This is nil once the summary is closed.
+	cleanup runtime.Cleanup
+}
+
+func own(made handle) *Summary {
+	s := &Summary{handle: &made}
+	s.cleanup = runtime.AddCleanup(s, drop, s.handle)
+	return s
+}
+
+func drop(h *handle) { C.percentiles_drop_Summary(h) }
+
+// Close frees the summary's memory without waiting for the garbage collector. Later calls return
+// ErrClosed, and closing it again does nothing.
+func (s *Summary) Close() {
+	s.lock.Lock()
+	defer s.lock.Unlock()
+	if s.handle != nil {
+		drop(s.release())
+	}
+}
+
+func (s *Summary) release() *handle {
+	h := s.handle
+	s.handle = nil
+	s.cleanup.Stop()
+	return h
+}
+
+// read makes a call that leaves the summary as it is.
+func (s *Summary) read(call func(*handle) status) error {
+	s.lock.RLock()
+	defer s.lock.RUnlock()
+	if s.handle == nil {
+		return ErrClosed
+	}
+	return attempt(func() status { return call(s.handle) })
+}
+
+// edit makes a call that changes the summary.
+func (s *Summary) edit(call func(*handle) status) error {
+	s.lock.Lock()
+	defer s.lock.Unlock()
+	if s.handle == nil {
+		return ErrClosed
+	}
+	err := attempt(func() status { return call(s.handle) })
+	if err != nil {
+		s.release() // What an aborted call was changing mustn't be used again, or even freed.
+	}
+	return err
+}
+
+// attempt makes a call, and turns an abort into an error. Every call passes nil for its heap, so
+// that readers can run side by side and what they return belongs to no summary.
+func attempt(call func() status) error {
+	// The reason for an abort belongs to the thread.
+	runtime.LockOSThread()
+	defer runtime.UnlockOSThread()
+	if call() != C.percentiles_RETURNED {
+		return fmt.Errorf("%w: %s", ErrAborted, C.GoString(C.percentiles_stopped()))
+	}
+	return nil
+}
