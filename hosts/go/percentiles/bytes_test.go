@@ -1,0 +1,138 @@
+package percentiles
+
+import (
+	"bytes"
+	"encoding/binary"
+	"errors"
+	"hash/crc32"
+	"math/rand/v2"
+	"slices"
+	"sync"
+	"testing"
+	"time"
+)
+
+func withChecksum(contents []byte) []byte {
+	sum := crc32.Checksum(contents, crc32.MakeTable(crc32.Castagnoli))
+	return binary.LittleEndian.AppendUint32(slices.Clone(contents), sum)
+}
+
+func expectSame(t *testing.T, got, want *Summary) {
+	t.Helper()
+	if !bytes.Equal(must(got.Bytes()), must(want.Bytes())) {
+		t.Errorf("the summaries differ, with %d and %d times", must(got.Count()), must(want.Count()))
+	}
+}
+
+func TestFortyServersMergeInAnyOrder(t *testing.T) {
+	var parts [][]byte
+	inOnePlace := summaryOf(t, 1)
+	for server := range 40 {
+		times := traffic(uint64(server), server*500) // The first has no traffic.
+		parts = append(parts, must(summaryOf(t, 1, times...).Bytes()))
+		expectError(t, inOnePlace.Record(times), nil)
+	}
+	random := rand.New(rand.NewPCG(3, 0))
+	for range 10 {
+		fleet := summaryOf(t, 1)
+		for _, server := range random.Perm(len(parts)) {
+			expectError(t, fleet.Merge(parts[server]), nil)
+		}
+		expectSame(t, fleet, inOnePlace)
+	}
+}
+
+func TestARefusedSummaryChangesNothing(t *testing.T) {
+	fleet := summaryOf(t, 1, 5)
+	data := must(summaryOf(t, 1, traffic(4, 200)...).Bytes())
+	for bit := range len(data) * 8 {
+		flipped := slices.Clone(data)
+		flipped[bit/8] ^= 1 << (bit % 8)
+		expectError(t, fleet.Merge(flipped), ErrDamaged)
+		expectError(t, fleet.Merge(data[:bit/8]), ErrDamaged)
+	}
+	expectError(t, fleet.Merge(nil), ErrDamaged)
+	expectError(t, fleet.Merge(withChecksum([]byte("RTP2"))), ErrUnknownFormat)
+	expectError(t, fleet.Merge(must(summaryOf(t, 5, 5).Bytes())), ErrDifferentAccuracy)
+	expectSame(t, fleet, summaryOf(t, 1, 5))
+}
+
+func TestTheCountCannotOverflow(t *testing.T) {
+	s := summaryOf(t, 1, time.Second)
+	for range 62 {
+		expectError(t, s.Merge(must(s.Bytes())), nil)
+	}
+	expectError(t, s.Merge(must(s.Bytes())), ErrTooMany)
+	if count := must(s.Count()); count != 1<<62 {
+		t.Errorf("the count is %d", count)
+	}
+}
+
+func TestNothingIsLostOrRepeatedBetweenGoroutines(t *testing.T) {
+	server, fleet, want := summaryOf(t, 1), summaryOf(t, 1), summaryOf(t, 1)
+	var group sync.WaitGroup
+	repeat := func(step func()) {
+		group.Add(1)
+		go func() {
+			defer group.Done()
+			for range 200 {
+				step()
+			}
+		}()
+	}
+	for worker := range 4 {
+		batch := traffic(uint64(worker), 100)
+		for range 200 {
+			expectError(t, want.Record(batch), nil)
+		}
+		repeat(func() { expectError(t, server.Record(batch), nil) })
+		repeat(func() { expectError(t, fleet.Merge(must(server.Drain())), nil) })
+		repeat(func() {
+			if count := must(fleet.Count()); count%100 != 0 {
+				t.Errorf("a count of %d has part of a batch", count)
+			}
+			must(fleet.Bytes())
+		})
+	}
+	group.Wait()
+	expectError(t, fleet.Merge(must(server.Drain())), nil)
+	expectSame(t, fleet, want)
+}
+
+func TestClosingWhileOthersAreCalling(t *testing.T) {
+	s, batch := summaryOf(t, 1), traffic(5, 1000)
+	var started, group sync.WaitGroup
+	for range 4 {
+		started.Add(1)
+		group.Add(1)
+		go func() {
+			defer group.Done()
+			err := s.Record(batch)
+			started.Done()
+			for err == nil {
+				err = errors.Join(s.Record(batch), errorIn(s.Percentile(99)))
+			}
+			expectError(t, err, ErrClosed)
+		}()
+	}
+	started.Wait()
+	s.Close()
+	group.Wait()
+}
+
+// This gives each input a good checksum, so that it reaches the decoder.
+func FuzzMerge(f *testing.F) {
+	data := must(summaryOf(f, 1, traffic(6, 20)...).Bytes())
+	f.Add(data[:len(data)-4])
+	f.Fuzz(func(t *testing.T, contents []byte) {
+		s := summaryOf(t, 1, 5)
+		err := s.Merge(withChecksum(contents))
+		if errors.Is(err, ErrAborted) {
+			t.Fatal(err)
+		}
+		if err != nil {
+			expectSame(t, s, summaryOf(t, 1, 5))
+		}
+		must(s.Percentile(100))
+	})
+}
