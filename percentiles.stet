@@ -199,7 +199,7 @@ pub fn Summary.to_packet(self) -> Packet {
 
   var entries = List<Entry>()
   for bucket, count in @counts {
-    invariant every entry in entries { entry.bucket < bucket }
+    invariant entries.size <= bucket and every entry in entries { entry.bucket < bucket }
     invariant total_of(entries) == @counts[..bucket].sum()
     invariant every other in 0..@counts.size {
       total_in(other, entries) == if other < bucket { @counts[other] } else { 0 }

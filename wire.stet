@@ -7,8 +7,15 @@ import ./buckets { Precision }
 
 must not panic
 
+// No summary has more buckets than this. Without the limit, forged bytes could take eight times
+// their size in memory, however long they were. It's written out because the reader only tests a
+// computed limit after it has read the whole list.
+const max_entries = 417_792
+
+pub type Entries = List<Entry> where it.size <= max_entries
+
 // A summary's buckets, without the empty ones.
-pub data Packet { precision: Precision, entries: List<Entry> }
+pub data Packet { precision: Precision, entries: Entries }
   where every entry in entries { entry.bucket < buckets.count(precision) }
 
 pub data Entry { bucket: Size, count: Int } where count > 0

@@ -53,3 +53,11 @@ test "a good checksum doesn't excuse impossible contents" {
   (precision, bucket, count) = each((-1, 0, 1), (14, 0, 1), (6, -1, 1), (6, 3712, 1), (6, 0, -1))
   expect decode(forged(precision, bucket, count)) fails :damaged
 }
+
+expect max_entries == buckets.count(buckets.max_precision)
+
+test "more entries than any summary has are refused" {
+  entries = List.filled(max_entries + 1, LooseEntry { bucket: 5, count: 1 })
+  data = with_checksum(concat([tag, bytes.encode(LoosePacket { precision: 6, entries })]))
+  expect decode(data) fails :damaged
+}
