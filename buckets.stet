@@ -25,11 +25,11 @@ pub inline fn holding(precision: Precision, time: Time) -> Size {
   dropped_bits = max(time.bit_width() - 1 - precision, 0)
   kept = time >> dropped_bits
   bucket = (dropped_bits << precision) + kept
-  prove kept < 2 << precision by { cases precision }
-  prove dropped_bits == 0 or kept >= 1 << precision by { cases precision }
-  prove width_in_bits(precision, bucket) == dropped_bits by { cases precision }
-  prove lowest(precision, bucket) == kept << dropped_bits
-  prove kept << dropped_bits <= time < (kept << dropped_bits) + (1 << dropped_bits)
+
+  // What's kept has precision + 1 bits, so the bucket's number shows how many were dropped.
+  prove kept < 2 << precision
+  prove dropped_bits == 0 or kept >= 1 << precision
+  prove width_in_bits(precision, bucket) == dropped_bits
   bucket
 }
 

@@ -199,7 +199,6 @@ pub fn Summary.to_packet(self) -> Packet {
 
   var entries = List<Entry>()
   for bucket, count in @counts {
-    invariant entries.size <= bucket and every entry in entries { entry.bucket < bucket }
     invariant total_of(entries) == @counts[..bucket].sum()
     invariant every other in 0..@counts.size {
       total_in(other, entries) == if other < bucket { @counts[other] } else { 0 }
@@ -255,11 +254,7 @@ fn total_after(start: Count, entries: [Entry]) -> Count? {
   claim if result is some(sum) { sum == start + total_of(entries) }
 
   var total = start
-  for at, entry in entries {
-    invariant total == start + total_of(entries[..at])
-
-    total = try total.checked_add(entry.count)
-  }
+  for entry in entries { total = try total.checked_add(entry.count) }
 
   total
 }

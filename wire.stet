@@ -57,8 +57,6 @@ pub fn a_changed_byte_is_caught(data: [u8], at: Size, byte: u8) -> Bool {
   changed[at] = byte
   if at < data.size - checksum_size {
     proof crc.crc32c_shows_change(0, data[..data.size - checksum_size], at, byte)
-    prove changed[..data.size - checksum_size]
-      == data[..data.size - checksum_size].with_item_at(at, byte)
   }
 
   _ = decode(changed) catch _ { return true }

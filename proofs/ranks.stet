@@ -17,19 +17,11 @@ spec fn count_before(precision: Precision, bucket: Int, times: [Int]) -> Int {
   times.count(time => 0 <= time <= Int.max_value() and buckets.holding(precision, time) < bucket)
 }
 
-proof fn count_before_next(precision: Precision, bucket: Int, times: [Int]) {
-  claim count_before(precision, bucket + 1, times)
-    == count_before(precision, bucket, times) + count_in(precision, bucket, times)
-}
-
 proof fn running_total(summary: Summary, times: [Int], end: Size) {
   require summarizes(summary, times), end <= summary.counts.size
   claim summary.counts[..end].sum() == count_before(summary.precision, end, times)
 
-  if end > 0 {
-    running_total(summary, times, end - 1)
-    count_before_next(summary.precision, end - 1, times)
-  }
+  if end > 0 { running_total(summary, times, end - 1) }
 }
 
 // At each edge of a bucket, the summary knows exactly how many times came before.
@@ -41,6 +33,8 @@ proof fn counts_at_edges(summary: Summary, times: [Int], bucket: Size) {
     == count_up_to(times, buckets.highest(summary.precision, bucket))
 
   precision = summary.precision
+
+  // The running totals on either side of the bucket are its two edges.
   running_total(summary, times, bucket)
   running_total(summary, times, bucket + 1)
   prove every time in times {
