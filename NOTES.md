@@ -7,7 +7,13 @@
 ## Rules that must always hold
 1. Every percentile is within the relative error that I asked for.
 2. Merging summaries, in any order, gives the same answers as recording everything in one place.
-3. I'm never told that a target was met when it wasn't, or missed when it wasn't. It's only too close to call when the buckets can't tell.
+3. I'm never told that a target was met when it wasn't, or missed when it wasn't. It's only too close to call when the limit is in the percentile's own bucket.
 4. Every response time is counted exactly once, even zero or an absurdly long one.
 5. A damaged summary is refused, and a refused batch or summary changes nothing.
 6. No input crashes my daemon.
+
+## Other rules
+- A summary uses the coarsest buckets that keep it within its error, so its real error is a power of two: asking for 1% gives 1/128. Two summaries merge if their errors lead to the same buckets, as 1% and 1.5% do.
+- A target of 0%, or with a negative limit, is refused. The 0th percentile is the fastest response.
+- A percentage with a seventh decimal place is refused, and not rounded.
+- Intact bytes in another version of the format give `ErrUnknownFormat`, and not `ErrDamaged`.

@@ -1,3 +1,79 @@
 # percentiles
 
-A library for a Go monitoring daemon that folds response times into small, mergeable summaries and says whether a service is meeting its latency target.
+A library for a Go monitoring daemon. It folds response times into small summaries, merges those across a fleet, estimates percentiles within a relative error that you choose, and says whether a latency target was met, missed or too close to call. The daemon keeps the clock, the network and the paging.
+
+## Build and run
+It needs Stet, Go 1.24 or later, and a C compiler.
+
+```sh
+stet release percentiles.stet --lib c -o hosts/go/percentiles/lib
+cd hosts/go
+go run ./fleetwatch    # a small caller, with forty invented servers
+go test ./...
+```
+
+To use it in your daemon, copy the folder hosts/go/percentiles, with its lib/, into your module.
+
+```go
+package main
+
+import (
+	"fmt"
+	"log"
+	"time"
+
+	"fleetwide/percentiles"
+)
+
+func main() {
+	// On each server:
+	server, err := percentiles.New(1) // within 1%
+	check(err)
+	defer server.Close()
+	check(server.Record([]time.Duration{12 * time.Millisecond, 180 * time.Millisecond}))
+	message, err := server.Drain() // returns its bytes, and starts a new period
+	check(err)
+
+	// On the collector:
+	fleet, err := percentiles.New(1)
+	check(err)
+	defer fleet.Close()
+	check(fleet.Merge(message))
+	p99, err := fleet.Percentile(99)
+	check(err)
+	verdict, err := fleet.Check(percentiles.Target{Percent: 99, Limit: 250 * time.Millisecond})
+	check(err)
+	fmt.Println(p99.Time, verdict) // 179.306495ms met
+}
+
+func check(err error) {
+	if err != nil {
+		log.Fatal(err)
+	}
+}
+```
+
+## What to know
+- **Percentages are out of 100,** with up to six decimal places. Write 99.9 and not 0.999. The error may be from 0.01 to 100.
+- **A percentile is the nearest rank:** the shortest recorded time that at least that share of the times don't exceed. A response that takes exactly a target's limit is within it.
+- **Zero and extreme times** are counted like any other, up to the longest `time.Duration`, and zero comes back exactly. A negative time gets its whole batch refused.
+- **An empty summary** gives `ErrEmpty`, and never `Met`.
+- **Damaged bytes** give `ErrDamaged`. The checksum catches accidents and not forgery. The format is in wire.stet.
+- **A verdict covers what was merged.** The library can't tell that a server is missing, or that a message came twice.
+- **Goroutines** may share a summary.
+
+A summary takes 30 KB of memory at 1%, and 3.3 MB at 0.01%, however much it holds. At 1%, a server's 25,000 invented times travel as about 2 KB, recording takes about 2 ns a time in batches of 1,000, and merging and judging forty servers takes about 0.2 ms.
+
+## What's proved
+These hold for the Stet library, for every input. proved.stet states the first four about the recorded times themselves.
+- Every percentile is within the error that was asked for, and the true one is between the estimate's bounds.
+- A target that's called met was met, and one that's called missed was missed. It's only too close to call if the limit is in the same bucket as the true percentile.
+- Recording a batch, or merging a summary's bytes, counts each time exactly once. Bytes from a summary of the same accuracy are always accepted, unless the count would pass 2^63 - 1.
+- Summaries of the same times at the same accuracy are identical, whatever order of records and merges made them.
+- A refused batch or summary changes nothing, and changing any one byte of a summary gets it refused.
+- No input makes the library panic. It can still run out of memory, which Go gets as `ErrAborted`.
+
+## What's only tested
+- The Go package: its locking, `Drain`, its errors, and turning floats into exact percentages. Its handling of `ErrAborted` is tested with a pretended failure.
+- That a summary which is cut short or added to is refused. Damage to several bytes has about one chance in four billion of passing the checksum.
+- That the format stays the same from one build to the next.
