@@ -96,15 +96,30 @@ func TestZeroAndTheLongestTime(t *testing.T) {
 }
 
 func TestEveryPercentageOfSixPlacesIsExact(t *testing.T) {
-	for millionths := int64(0); millionths <= 100e6; millionths += 97 {
-		if got, ok := decimalOf(float64(millionths) / 1e6); !ok || int64(got) != millionths {
-			t.Fatalf("%d millionths became %d, %v", millionths, got, ok)
-		}
+	const parts = 4 // The race detector makes this slow on one core.
+	for part := range int64(parts) {
+		t.Run("part", func(t *testing.T) {
+			t.Parallel()
+			for millionths := part; millionths <= 100e6; millionths += parts {
+				if got, ok := decimalOf(float64(millionths) / 1e6); !ok || int64(got) != millionths {
+					t.Fatalf("%d millionths became %d, %v", millionths, got, ok)
+				}
+			}
+		})
 	}
 	share := 0.07
 	if got, ok := decimalOf(share * 100); !ok || got != 7e6 {
 		t.Errorf("%v became %d, %v", share*100, got, ok)
 	}
+}
+
+func TestASeventhDecimalPlaceIsRefused(t *testing.T) {
+	for tenMillionths := int64(1); tenMillionths < 1000e6; tenMillionths += 997 {
+		if _, ok := decimalOf(float64(tenMillionths) / 1e7); ok != (tenMillionths%10 == 0) {
+			t.Fatalf("%d ten-millionths were accepted: %v", tenMillionths, ok)
+		}
+	}
+	expectError(t, errorIn(summaryOf(t, 1, 5).Percentile(99.900000000001)), ErrBadPercent)
 }
 
 func TestBadArgumentsAreRefused(t *testing.T) {
@@ -139,6 +154,9 @@ func TestAClosedSummaryRefusesCalls(t *testing.T) {
 	expectError(t, s.Record(nil), ErrClosed)
 	expectError(t, errorIn(s.Count()), ErrClosed)
 	expectError(t, errorIn(s.Percentile(50)), ErrClosed)
+	expectError(t, errorIn(s.Bytes()), ErrClosed)
+	expectError(t, errorIn(s.Drain()), ErrClosed)
+	expectError(t, s.Merge(must(summaryOf(t, 1, 5).Bytes())), ErrClosed)
 }
 
 func BenchmarkRecord(b *testing.B) {
