@@ -1,4 +1,4 @@
-// An allocator that counts the library's bytes. Any thread may call it.
+// An allocator that counts the library's bytes, and can run out. Any thread may call it.
 
 #include "allocator.h"
 
@@ -14,15 +14,17 @@ typedef union {
   max_align_t alignment;
 } Header;
 
-static _Atomic int64_t held;
+static _Atomic int64_t held, peak, allocations_left = INT64_MAX;
 
 static Header *header_of(void *block) { return (Header *)block - 1; }
 
 static void *allocate(size_t size) {
+  if (allocations_left-- <= 0) return NULL;
   Header *header = calloc(1, sizeof(Header) + size);
   if (!header) return NULL;
   header->size = size;
-  held += size;
+  int64_t now = held += size, most = peak;
+  while (now > most && !atomic_compare_exchange_weak(&peak, &most, now)) {}
   return header + 1;
 }
 
@@ -49,3 +51,7 @@ void install_allocator(void) {
 }
 
 int64_t bytes_held(void) { return held; }
+
+int64_t take_peak(void) { return atomic_exchange(&peak, held); }
+
+void allow_allocations(int64_t count) { allocations_left = count; }

@@ -6,9 +6,28 @@ package memorytest
 // #include "allocator.h"
 import "C"
 
-import _ "fleetwide/percentiles"
+import (
+	"math"
+
+	_ "fleetwide/percentiles"
+)
 
 func init() { C.install_allocator() }
 
 // held returns how many bytes the library has allocated and not freed.
 func held() int64 { return int64(C.bytes_held()) }
+
+// peakDuring returns the most bytes that the library held during a call, beyond what it had before.
+func peakDuring(call func()) int64 {
+	before := held()
+	C.take_peak()
+	call()
+	return int64(C.take_peak()) - before
+}
+
+// withAllocations makes a call in which the library runs out of memory after count allocations.
+func withAllocations(count int, call func() error) error {
+	C.allow_allocations(C.int64_t(count))
+	defer C.allow_allocations(math.MaxInt64)
+	return call()
+}
