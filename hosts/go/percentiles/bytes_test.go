@@ -3,8 +3,10 @@ package percentiles
 import (
 	"bytes"
 	"encoding/binary"
+	"encoding/hex"
 	"errors"
 	"hash/crc32"
+	"math"
 	"math/rand/v2"
 	"slices"
 	"sync"
@@ -40,6 +42,30 @@ func TestFortyServersMergeInAnyOrder(t *testing.T) {
 		}
 		expectSame(t, fleet, inOnePlace)
 	}
+}
+
+// This is one case of tests/other_builds.tests, through the optimized library that a daemon links.
+func TestTheFirstBuildsMessageIsStillSentAndUnderstood(t *testing.T) {
+	const ms = time.Millisecond
+	message := must(hex.DecodeString("5254503182e096abed06a8024f7c45e4000118610119a70301199b0403191a050119950501198a0601197f0e01b9a56c39"))
+	server := summaryOf(t, 1, 12*ms, 0, 180*ms, 850_000, 12*ms, 47_300_000, 12_050_000, 2500*ms, 97, math.MaxInt64)
+	if got := must(server.Drain()); !bytes.Equal(got, message) {
+		t.Errorf("it sent %x", got)
+	}
+
+	fleet := summaryOf(t, 1)
+	expectError(t, fleet.Merge(message), nil)
+	want := Estimate{Time: 179_306_495, AtLeast: 178_257_920, AtMost: 180_355_071}
+	if got := must(fleet.Percentile(80)); got != want {
+		t.Errorf("percentile 80 is %+v, want %+v", got, want)
+	}
+}
+
+func TestErrorsThatLeadToTheSameBucketsMerge(t *testing.T) {
+	fleet := summaryOf(t, 1)
+	expectError(t, fleet.Merge(must(summaryOf(t, 1.5, time.Second).Bytes())), nil)
+	expectError(t, fleet.Merge(must(summaryOf(t, 1.5625, time.Second).Bytes())), ErrDifferentAccuracy)
+	expectSame(t, fleet, summaryOf(t, 1, time.Second))
 }
 
 func TestARefusedSummaryChangesNothing(t *testing.T) {
