@@ -119,7 +119,11 @@ pub spec fn count_in(precision: Precision, bucket: Int, times: [Int]) -> Int {
 }
 
 // Returns how many response times the summary holds.
-export fn Summary.count(self) -> Int { @total }
+export fn Summary.count(self) -> Int {
+  claim result == @counts.sum()
+
+  @total
+}
 
 // Forgets every response time, to start a new period at the same accuracy.
 export fn Summary.clear(edit self) {

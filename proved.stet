@@ -70,6 +70,18 @@ pub fn merging_counts_each_time_once(
   proof_only(summarizes(fleet, fleet_times + server_times))
 }
 
+pub fn clearing_forgets_every_time(take summary: Summary) -> ProofOnly<Bool> {
+  claim result
+
+  summary.clear()
+  proof_only(summarizes(summary, []))
+}
+
+pub proof fn the_count_is_the_number_of_times(summary: Summary, times: [Int]) {
+  require summarizes(summary, times)
+  claim summary.count() == times.size
+}
+
 // Two summaries of the same times are equal, and so give the same answers, whatever order of
 // records and merges made them.
 pub proof fn order_makes_no_difference(a: Summary, a_times: [Int], b: Summary, b_times: [Int]) {
