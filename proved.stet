@@ -30,10 +30,43 @@ pub spec fn is_percentile(times: [Int], percent: Percent, time: Int) -> Bool {
     and (count_up_to(times, time - 1) == 0 or not meets(times, percent, time - 1))
 }
 
+// A percentile as a textbook finds it: sort the times, and take the one whose position is that
+// share of their number, rounded up. This shares nothing with is_percentile or the code, so it
+// checks both.
+pub spec fn nearest_rank(times: [Int], percent: Percent) -> Int {
+  require times.size > 0, 0 <= percent <= 100
+
+  position = (times.size * percent.units).ceil_div(100_000_000)
+  times.sorted()[max(position, 1) - 1]
+}
+
 // Whether the summary has the accuracy of a new one that was asked for this error.
 pub fn was_made_for(summary: Summary, error: Percent) -> Bool {
   fresh = Summary(error) catch _ { return false }
   summary.precision == fresh.precision
+}
+
+// The laws below would say nothing about times that had no percentile. Any times have exactly one.
+pub proof fn the_percentile_is_the_nearest_rank(times: [Int], percent: Percent, other: Int) {
+  require times.size > 0, 0 <= percent <= whole
+  claim is_percentile(times, percent, nearest_rank(times, percent))
+  claim if is_percentile(times, percent, other) { other == nearest_rank(times, percent) }
+  claim if percent > 0 {
+    meets(times, percent, other) == (nearest_rank(times, percent) <= other)
+  }
+
+  position = max((times.size * percent.units).ceil_div(100_000_000), 1)
+  truth = nearest_rank(times, percent)
+  position_in_sorted(times, position - 1, other)
+  position_in_sorted(times, position - 1, other - 1)
+  position_in_sorted(times, position - 1, truth)
+  position_in_sorted(times, position - 1, truth - 1)
+}
+
+// Nor would they say anything if no summary was made for its error.
+pub proof fn a_new_summary_was_made_for_its_error(error: Percent) {
+  require 0.01 <= error <= 100
+  claim was_made_for(Summary(error), error)
 }
 
 pub proof fn a_new_summary_has_no_times(error: Percent) {

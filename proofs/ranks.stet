@@ -63,3 +63,21 @@ proof fn scale_error(off: Int, truth: Int, steps: Int, error_units: Int) {
   require truth >= 0, steps > 0, off * steps <= truth, error_units * steps >= whole.units
   claim off * whole.units <= truth * error_units
 }
+
+// A sorted time is within a limit exactly if more times are within it than come before that one.
+proof fn position_in_sorted(times: [Int], at: Int, limit: Int) {
+  require 0 <= at < times.size
+  claim (times.sorted()[at] <= limit) == (count_up_to(times, limit) > at)
+
+  sorted = times.sorted()
+  prove count_up_to(times, limit) == count_up_to(sorted, limit)
+  if sorted[at] <= limit {
+    prove count_up_to(sorted[..at + 1], limit) == at + 1
+    prove count_up_to(sorted, limit)
+      == count_up_to(sorted[..at + 1], limit) + count_up_to(sorted[at + 1..], limit)
+  } else {
+    prove count_up_to(sorted[at..], limit) == 0
+    prove count_up_to(sorted, limit)
+      == count_up_to(sorted[..at], limit) + count_up_to(sorted[at..], limit)
+  }
+}
