@@ -72,3 +72,10 @@ pub proof fn middle_is_close(precision: Precision, bucket: Size, time: Time) {
   claim (middle(precision, bucket) - time) * (2 << precision) <= time
   claim (time - middle(precision, bucket)) * (2 << precision) <= time
 }
+
+// A bucket's ends differ by at most 1 / 2^precision of its shortest time.
+pub proof fn is_narrow(precision: Precision, bucket: Size) {
+  require bucket < count(precision)
+  claim (highest(precision, bucket) - lowest(precision, bucket)) * (1 << precision)
+    <= lowest(precision, bucket)
+}

@@ -3,7 +3,7 @@
 part proofs/ranks
 
 import ./buckets { Precision, Time }
-import ./percentiles { Percent, Summary, count_in }
+import ./percentiles { Percent, Problem, Summary, count_in }
 
 const whole: Percent = 100
 
@@ -181,4 +181,105 @@ pub proof fn a_verdict_is_given_if_it_can_be(
   side_of_bucket(summary.precision, bucket, truth)
   side_of_bucket(summary.precision, bucket, limit)
   if limit < Int.max_value() { side_of_bucket(summary.precision, bucket, limit + 1) }
+}
+
+// The rest follows a fleet's times from `new` to its answers, through the calls that a daemon
+// makes. It assumes nothing about any summary, so it holds even if a definition above says too
+// little.
+
+// Each server records its times and sends them as bytes, and a collector merges those in turn.
+pub fn collected(error: Percent, servers: [List<Int>]) -> Summary fails Problem {
+  claim succeeds == is_acceptable(error, all_of(servers))
+  claim if succeeds {
+    was_made_for(result, error) and summarizes(result, all_of(servers))
+  }
+
+  var fleet = Summary(error), server = Summary(error)
+  for at, times in servers {
+    invariant was_made_for(fleet, error) and summarizes(fleet, all_of(servers[..at]))
+    invariant server.precision == fleet.precision and summarizes(server, [])
+
+    prove all_of(servers[..at + 1]) == all_of(servers[..at]) + times
+    prove all_of(servers) == all_of(servers[..at]) + times + all_of(servers[at + 1..])
+    server.record(times)
+    fleet.merge(server.to_bytes())
+    server.clear()
+  }
+
+  fleet
+}
+
+pub spec fn all_of(servers: [List<Int>]) -> [Int] { servers.flat_map(times => times) }
+
+pub spec fn is_acceptable(error: Percent, times: [Int]) -> Bool {
+  0.01 <= error <= 100 and times.size <= Int.max_value() and every time in times { time >= 0 }
+}
+
+pub proof fn a_fleets_percentile_is_within_the_error(
+  error: Percent,
+  servers: [List<Int>],
+  percent: Percent,
+) {
+  require is_acceptable(error, all_of(servers)), 0 < all_of(servers).size <= Size.max_items()
+  require 0 <= percent <= 100
+
+  spec truth = nearest_rank(all_of(servers), percent)
+  spec estimate = collected(error, servers).percentile(percent)
+
+  claim collected(error, servers).count() == all_of(servers).size
+  claim estimate.at_least <= truth <= estimate.at_most
+  claim (estimate.time - truth).abs() * 100_000_000 <= truth * error.units
+
+  the_percentile_is_the_nearest_rank(all_of(servers), percent, truth)
+  a_percentile_is_within_the_error(
+    collected(error, servers),
+    error,
+    all_of(servers),
+    percent,
+    truth,
+  )
+}
+
+// Nobody is woken up for nothing, no outage is hidden, and a limit that's far from the true
+// percentile always gets a verdict.
+pub proof fn a_fleets_verdict_can_be_trusted(
+  error: Percent,
+  servers: [List<Int>],
+  percent: Percent,
+  limit: Int,
+) {
+  require is_acceptable(error, all_of(servers)), 0 < all_of(servers).size <= Size.max_items()
+  require 0 < percent <= 100, limit >= 0
+
+  spec truth = nearest_rank(all_of(servers), percent)
+
+  claim match collected(error, servers).check(percent, limit) {
+    :met => truth <= limit
+    :missed => truth > limit
+    :too_close => (limit - truth).abs() * 100_000_000 <= 2 * truth * error.units
+  }
+
+  a_fleets_percentile_is_within_the_error(error, servers, percent)
+  fleet = collected(error, servers)
+  bucket = fleet.percentile_bucket(percent)
+  width = buckets.highest(fleet.precision, bucket) - buckets.lowest(fleet.precision, bucket)
+  buckets.is_narrow(fleet.precision, bucket)
+  scale_error(width, 2 * truth, 2 << fleet.precision, error.units)
+}
+
+// However the times were shared among the servers, and whichever order those were merged in, the
+// collector ends up with the summary that recording them all in one place would give.
+pub fn merging_is_like_recording_in_one_place(
+  error: Percent,
+  servers: [List<Int>],
+  times: [Int],
+) -> ProofOnly<Bool> fails Problem {
+  proved require is_acceptable(error, times), is_permutation(times, all_of(servers))
+  claim succeeds and result
+
+  var in_one_place = Summary(error)
+  in_one_place.record(times)
+  fleet = collected(error, servers)
+  proof order_makes_no_difference(in_one_place, times, fleet, all_of(servers))
+  proof_only(identical(fleet, in_one_place))
 }
