@@ -65,6 +65,10 @@ export fn Summary.new(error: Percent) -> Summary fails Problem {
 
   claim if succeeds { is_fine_enough(result.precision, error) }
 
+  // Coarser buckets wouldn't do. Builds have to agree on this choice, or their summaries won't
+  // merge.
+  claim if succeeds and result.precision > 0 { error.units * (1 << result.precision) < 100_000_000 }
+
   if not (min_error <= error <= whole) { fail :bad_error }
   precision = coarsest_precision(error)
   Summary { precision, counts: List.filled(buckets.count(precision), 0), total: 0 }
@@ -73,6 +77,7 @@ export fn Summary.new(error: Percent) -> Summary fails Problem {
 fn coarsest_precision(error: Percent) -> Precision {
   require min_error <= error <= whole
   claim is_fine_enough(result, error)
+  claim result == 0 or not is_fine_enough(result - 1, error)
 
   for precision in 0..buckets.max_precision {
     if is_fine_enough(precision, error) { return precision }
