@@ -58,6 +58,7 @@ pub type Summary {
 
 // Returns an empty summary, whose percentiles will be off by at most `error` of their true value.
 export fn Summary.new(error: Percent) -> Summary fails Problem {
+  claim terminates
   claim succeeds == (min_error <= error <= whole)
   claim if succeeds {
     result.total == 0 and every count in result.counts { count == 0 }
@@ -94,6 +95,7 @@ fn is_fine_enough(precision: Precision, error: Percent) -> Bool {
 
 // Adds a batch of response times, in nanoseconds. It records all of them or none.
 export fn Summary.record(edit self, times: [Int]) fails Problem {
+  claim terminates
   claim fails == (times.any(time => time < 0) or old @total + times.size > Int.max_value())
   claim if fails { identical(self, old self) }
   claim @precision == old @precision
@@ -125,6 +127,7 @@ pub spec fn count_in(precision: Precision, bucket: Int, times: [Int]) -> Int {
 
 // Returns how many response times the summary holds.
 export fn Summary.count(self) -> Int {
+  claim terminates
   claim result == @counts.sum()
 
   @total
@@ -132,6 +135,7 @@ export fn Summary.count(self) -> Int {
 
 // Forgets every response time, to start a new period at the same accuracy.
 export fn Summary.clear(edit self) {
+  claim terminates
   claim @precision == old @precision
   claim @total == 0 and every count in @counts { count == 0 }
 
@@ -142,6 +146,7 @@ export fn Summary.clear(edit self) {
 // Estimates the shortest recorded time that at least `percent` of the times don't exceed. So 0 asks
 // for the fastest response, and 100 for the slowest.
 export fn Summary.percentile(self, percent: Percent) -> Estimate fails Problem {
+  claim terminates
   claim succeeds == (0 <= percent <= whole and @total > 0)
 
   if not (0 <= percent <= whole) { fail :bad_percent }
@@ -183,6 +188,7 @@ pub fn Summary.percentile_bucket(self, percent: Percent) -> Size {
 // Judges the target that at least `percent` of responses take no longer than `limit` nanoseconds.
 // A target of 0% is refused, since it's met whatever happens, and so can only be a mistake.
 export fn Summary.check(self, percent: Percent, limit: Int) -> Verdict fails Problem {
+  claim terminates
   claim succeeds == (0 < percent <= whole and limit >= 0 and @total > 0)
 
   if percent <= 0 { fail :bad_percent }
@@ -200,7 +206,11 @@ export fn Summary.check(self, percent: Percent, limit: Int) -> Verdict fails Pro
 }
 
 // Returns the summary as bytes that `merge` accepts. Equal summaries give equal bytes.
-export fn Summary.to_bytes(self) -> List<u8> { wire.encode(@to_packet()) }
+export fn Summary.to_bytes(self) -> List<u8> {
+  claim terminates
+
+  wire.encode(@to_packet())
+}
 
 pub fn Summary.to_packet(self) -> Packet {
   claim result.precision == @precision and total_of(result.entries) == @total
@@ -221,6 +231,7 @@ pub fn Summary.to_packet(self) -> Packet {
 
 // Adds the response times of another summary, which is given as its bytes. It adds all or none.
 export fn Summary.merge(edit self, data: [u8]) fails Problem {
+  claim terminates
   claim if fails { identical(self, old self) }
   claim @precision == old @precision
   claim if succeeds { wire.decode(data) returns _ }
