@@ -29,6 +29,8 @@ pub inline fn holding(precision: Precision, time: Time) -> Size {
   // What's kept has precision + 1 bits, so the bucket's number shows how many were dropped.
   prove kept < 2 << precision
   prove dropped_bits == 0 or kept >= 1 << precision
+
+  // That's how `lowest` and `highest` find the bucket's width again.
   prove width_in_bits(precision, bucket) == dropped_bits
   bucket
 }

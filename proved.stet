@@ -57,8 +57,6 @@ pub proof fn the_percentile_is_the_nearest_rank(times: [Int], percent: Percent, 
 
   position = max((times.size * percent.units).ceil_div(100_000_000), 1)
   truth = nearest_rank(times, percent)
-  position_in_sorted(times, position - 1, other)
-  position_in_sorted(times, position - 1, other - 1)
   position_in_sorted(times, position - 1, truth)
   position_in_sorted(times, position - 1, truth - 1)
 }
@@ -280,6 +278,8 @@ pub fn merging_is_like_recording_in_one_place(
   var in_one_place = Summary(error)
   in_one_place.record(times)
   fleet = collected(error, servers)
+
+  // Both are summaries of the same times.
   proof order_makes_no_difference(in_one_place, times, fleet, all_of(servers))
   proof_only(identical(fleet, in_one_place))
 }

@@ -35,8 +35,8 @@ proof fn counts_at_edges(summary: Summary, times: [Int], bucket: Size) {
   precision = summary.precision
 
   // The running totals on either side of the bucket are its two edges.
-  running_total(summary, times, bucket)
-  running_total(summary, times, bucket + 1)
+  running_total(summary, times, bucket)      // below it
+  running_total(summary, times, bucket + 1)  // up to its end
   prove every time in times {
     (buckets.holding(precision, time) < bucket) == (time < buckets.lowest(precision, bucket))
       and (buckets.holding(precision, time) > bucket) == (time > buckets.highest(precision, bucket))
@@ -70,14 +70,9 @@ proof fn position_in_sorted(times: [Int], at: Int, limit: Int) {
   claim (times.sorted()[at] <= limit) == (count_up_to(times, limit) > at)
 
   sorted = times.sorted()
-  prove count_up_to(times, limit) == count_up_to(sorted, limit)
   if sorted[at] <= limit {
     prove count_up_to(sorted[..at + 1], limit) == at + 1
-    prove count_up_to(sorted, limit)
-      == count_up_to(sorted[..at + 1], limit) + count_up_to(sorted[at + 1..], limit)
   } else {
     prove count_up_to(sorted[at..], limit) == 0
-    prove count_up_to(sorted, limit)
-      == count_up_to(sorted[..at], limit) + count_up_to(sorted[at..], limit)
   }
 }
