@@ -61,19 +61,33 @@ func check(err error) {
 - **Damaged bytes** give `ErrDamaged`. The checksum catches accidents and not forgery. The format is in wire.stet.
 - **A verdict covers what was merged.** The library can't tell that a server is missing, or that a message came twice.
 - **Goroutines** may share a summary.
+- **Close each summary.** One that's dropped unclosed is freed after a garbage collection, but Go doesn't see its size, and so won't collect any sooner for it.
+- **Running out of memory** in the library gives `ErrAborted`, and what that call had allocated isn't freed. An aborted `Merge` or `Drain` also closes its summary, whose times are lost and whose memory isn't freed. Recording and judging need no memory.
 
-A summary takes 30 KB of memory at 1%, and 3.3 MB at 0.01%, however much it holds. At 1%, a server's 25,000 invented times travel as about 2 KB, recording takes about 2 ns a time in batches of 1,000, and merging and judging forty servers takes about 0.2 ms.
+A summary takes 30 KB of memory at 1%, and 3.3 MB at 0.01%, however much it holds. Merging a message takes at most 12 MiB more, even if it's forged. At 1%, a server's 25,000 invented times travel as about 2 KB, recording takes about 2 ns a time in batches of 1,000, and merging and judging forty servers takes about 0.2 ms.
 
 ## What's proved
-These hold for the Stet library, for every input. proved.stet states the first four about the recorded times themselves.
-- Every percentile is within the error that was asked for, and the true one is between the estimate's bounds.
-- A target that's called met was met, and one that's called missed was missed. It's only too close to call if the limit is in the same bucket as the true percentile.
-- Recording a batch, or merging a summary's bytes, counts each time exactly once. Bytes from a summary of the same accuracy are always accepted, unless the count would pass 2^63 - 1.
+These hold for the Stet library, for every input. proved.stet states the first five about the recorded times themselves. Its last laws start from an error and each server's times, make the calls that a daemon would, and compare the collector's answers with the sorted times.
+- Every percentile is within the error that was asked for, and the true one is between the estimate's bounds. Any times have exactly one true percentile, which is the one that sorting them gives.
+- A target that's called met was met, and one that's called missed was missed. It's only too close to call if the limit is in the same bucket as the true percentile, and so within twice the error of it.
+- Recording a batch, or merging a summary's bytes, counts each time exactly once. The count is the number of those times, and clearing a summary forgets them all.
 - Summaries of the same times at the same accuracy are identical, whatever order of records and merges made them.
+- Valid errors, batches and questions are always accepted, and so are bytes from a summary of the same accuracy, unless the count would pass 2^63 - 1. A question needs a summary with some times in it.
+- A summary has the coarsest buckets that keep it within its error.
 - A refused batch or summary changes nothing, and changing any one byte of a summary gets it refused.
-- No input makes the library panic. It can still run out of memory, which Go gets as `ErrAborted`.
+- No input makes the library panic or loop forever. It can still run out of memory.
+
+The proofs stop at the library's C interface. They trust Stet's compiler, the C that it generates, and the claims of its standard library, which has the encoding and the checksum. The laws that sort the times cover up to 2^48 of them, which is the most that a list can hold.
 
 ## What's only tested
-- The Go package: its locking, `Drain`, its errors, and turning floats into exact percentages. Its handling of `ErrAborted` is tested with a pretended failure.
-- That a summary which is cut short or added to is refused. Damage to several bytes has about one chance in four billion of passing the checksum.
-- That the format stays the same from one build to the next.
+`stet test --scripts` runs all of these.
+- **That the Go package passes numbers on exactly.** The tests have answers that change with one nanosecond of a time or a limit, or one millionth of a percent. Every percentage of six places is tried in the conversion from a float.
+- **Its locking, `Drain` and errors,** including which error each refusal gives.
+- **Memory** (hosts/go/memorytest). An allocator that counts shows that finished and refused calls leave nothing behind, that `Close` and the garbage collector free a summary, and the sizes of a summary and a merge that are given above. It also fails each allocation of a call in turn, for `ErrAborted`.
+- **That a summary which is cut short or added to is refused.** Damage to several bytes has about one chance in four billion of passing the checksum.
+- **That the format stays the same from one build to the next.** tests/other_builds.tests has the first build's messages, which this one has to send for the same times, and read as the same percentiles.
+
+The speeds above were measured by hand, and nothing checks them.
+
+## What's checked at run time
+The Go package refuses a closed summary, and a float that isn't a percentage of six places. The library refuses other bad arguments and damaged bytes, as proved above. No promise relies on the library testing its own answer.
