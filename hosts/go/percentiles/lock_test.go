@@ -4,6 +4,7 @@
 package percentiles
 
 import (
+	"sync"
 	"testing"
 	"time"
 )
@@ -72,4 +73,45 @@ func TestAReadOnlyWaitsForAChange(t *testing.T) {
 			t.Errorf("%s waited for another read", name)
 		}
 	}
+}
+
+// A gap in Drain would be too short for a race to hit reliably, so these queue a call up behind it.
+func TestNoCallComesBetweenDrainsBytesAndItsClearing(t *testing.T) {
+	var group sync.WaitGroup
+	queue := func(call func()) {
+		group.Add(1)
+		go func() {
+			defer group.Done()
+			call()
+		}()
+		time.Sleep(briefly)
+	}
+
+	t.Run("a read", func(t *testing.T) {
+		s := summaryOf(t, 1, 5)
+		s.lock.RLock()
+		queue(func() { must(s.Drain()) })
+		// Once Drain is waiting for the lock, any new reader has to come after it.
+		for deadline := time.Now().Add(time.Minute); time.Now().Before(deadline) && s.lock.TryRLock(); {
+			s.lock.RUnlock()
+		}
+		queue(func() {
+			if count := must(s.Count()); count != 0 {
+				t.Errorf("the count was still %d", count)
+			}
+		})
+		s.lock.RUnlock()
+		group.Wait()
+	})
+
+	t.Run("a batch", func(t *testing.T) {
+		s, fleet := summaryOf(t, 1, 5), summaryOf(t, 1)
+		s.lock.Lock()
+		queue(func() { expectError(t, fleet.Merge(must(s.Drain())), nil) })
+		queue(func() { expectError(t, s.Record([]time.Duration{7}), nil) })
+		s.lock.Unlock()
+		group.Wait()
+		expectError(t, fleet.Merge(must(s.Drain())), nil)
+		expectSame(t, fleet, summaryOf(t, 1, 5, 7))
+	})
 }
