@@ -83,11 +83,11 @@ The proofs stop at the library's C interface. They trust Stet's compiler, the C 
 `stet test --scripts` runs all of these.
 - **That the Go package passes numbers on exactly.** The tests have answers that change with one nanosecond of a time or a limit, or one millionth of a percent. Every percentage of six places is tried in the conversion from a float.
 - **Its locking, `Drain` and errors,** including which error each refusal gives.
-- **Memory** (hosts/go/memorytest). An allocator that counts shows that finished and refused calls leave nothing behind, that `Close` and the garbage collector free a summary, and the sizes of a summary and a merge that are given above. It also fails each allocation of a call in turn, for `ErrAborted`.
+- **Memory** (hosts/go/memorytest). An allocator that counts shows that finished and refused calls leave nothing behind, that `Close` and the garbage collector free a summary, and that a summary and a merge take what's said above, with a few forged lengths for the merge. It also fails each allocation of a call in turn, for `ErrAborted`.
 - **That a summary which is cut short or added to is refused.** Damage to several bytes has about one chance in four billion of passing the checksum.
 - **That the format stays the same from one build to the next.** tests/other_builds.tests has the first build's messages, which this one has to send for the same times, and read as the same percentiles.
 
 The speeds above were measured by hand, and nothing checks them.
 
 ## What's checked at run time
-The Go package refuses a closed summary, and a float that isn't a percentage of six places. The library refuses other bad arguments and damaged bytes, as proved above. No promise relies on the library testing its own answer.
+The Go package refuses a closed summary, and a float that isn't a percentage of six places. The library checks the other arguments, and each message's checksum and contents. No promise relies on the library testing its own answer.
