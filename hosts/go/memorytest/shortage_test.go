@@ -10,6 +10,22 @@ import (
 	"fleetwide/percentiles"
 )
 
+func TestAMomentWithoutMemoryDoesNotHideAnOutage(t *testing.T) {
+	slow := []time.Duration{time.Minute}
+	server, fleet := summaryOf(t, 1, slow), summaryOf(t, 1, slow)
+	healthy := must(summaryOf(t, 1, []time.Duration{time.Millisecond}).Bytes())
+
+	expectError(t, withAllocations(0, func() error { return errorIn(server.Drain()) }), percentiles.ErrAborted)
+	expectError(t, withAllocations(0, func() error { return fleet.Merge(healthy) }), percentiles.ErrAborted)
+
+	for name, s := range map[string]*percentiles.Summary{"server": server, "fleet": fleet} {
+		verdict, err := s.Check(percentiles.Target{Percent: 99, Limit: time.Second})
+		if verdict != percentiles.Missed {
+			t.Errorf("the %s's target was %v, with the error %v", name, verdict, err)
+		}
+	}
+}
+
 // Each call runs out of memory at its first allocation, then at its second, and so on until it has enough.
 func TestRunningOutOfMemoryOnlyClosesASummaryThatWasChanging(t *testing.T) {
 	times := spread(10)
