@@ -49,6 +49,9 @@ pub type Verdict =
   | missed
 
 // Counts how many response times fell in each bucket. Its size depends only on its accuracy.
+//
+// A call that runs out of memory loses what it was editing, so no method that edits one may
+// allocate.
 pub type Summary {
   pub readonly precision: Precision,
   pub readonly counts: List<Count>,
@@ -96,6 +99,7 @@ fn is_fine_enough(precision: Precision, error: Percent) -> Bool {
 // Adds a batch of response times, in nanoseconds. It records all of them or none.
 export fn Summary.record(edit self, times: [Int]) fails Problem {
   claim terminates
+  claim never allocates
   claim fails == (times.any(time => time < 0) or old @total + times.size > Int.max_value())
   claim if fails { identical(self, old self) }
   claim @precision == old @precision
@@ -136,6 +140,7 @@ export fn Summary.count(self) -> Int {
 // Forgets every response time, to start a new period at the same accuracy.
 export fn Summary.clear(edit self) {
   claim terminates
+  claim never allocates
   claim @precision == old @precision
   claim @total == 0 and every count in @counts { count == 0 }
 
@@ -232,6 +237,7 @@ pub fn Summary.to_packet(self) -> Packet {
 // Adds the response times of another summary, which is given as its bytes. It adds all or none.
 export fn Summary.merge(edit self, data: [u8]) fails Problem {
   claim terminates
+  claim never allocates
   claim if fails { identical(self, old self) }
   claim @precision == old @precision
   claim if succeeds { wire.decode(data) returns _ }

@@ -3,6 +3,8 @@ package memorytest
 import (
 	"bytes"
 	"errors"
+	"fmt"
+	"reflect"
 	"slices"
 	"testing"
 	"time"
@@ -26,44 +28,64 @@ func TestAMomentWithoutMemoryDoesNotHideAnOutage(t *testing.T) {
 	}
 }
 
-// Each call runs out of memory at its first allocation, then at its second, and so on until it has enough.
-func TestRunningOutOfMemoryOnlyClosesASummaryThatWasChanging(t *testing.T) {
-	times := spread(10)
-	bystander := summaryOf(t, 1, times)
-	message := must(bystander.Bytes())
+type call func(*percentiles.Summary) error
 
-	for _, call := range []struct {
-		name   string
-		make   func(*percentiles.Summary) error
-		closes bool
-	}{
-		{"New", func(*percentiles.Summary) error {
+// everyCall returns a valid call of New and of each method, for a summary at 1% with some times in it.
+func everyCall(t *testing.T) map[string]call {
+	times := spread(10)
+	message := must(summaryOf(t, 1, times).Bytes())
+	target := percentiles.Target{Percent: 99, Limit: time.Second}
+	calls := map[string]call{
+		"New": func(*percentiles.Summary) error {
 			made, err := percentiles.New(1)
 			if err == nil {
 				made.Close()
 			}
 			return err
-		}, false},
-		{"Bytes", func(s *percentiles.Summary) error { return errorIn(s.Bytes()) }, false},
-		{"Drain", func(s *percentiles.Summary) error { return errorIn(s.Drain()) }, true},
-		{"Merge", func(s *percentiles.Summary) error { return s.Merge(message) }, true},
-	} {
-		t.Run(call.name, func(t *testing.T) {
+		},
+		"Record":     func(s *percentiles.Summary) error { return s.Record(times) },
+		"Merge":      func(s *percentiles.Summary) error { return s.Merge(message) },
+		"Bytes":      func(s *percentiles.Summary) error { return errorIn(s.Bytes()) },
+		"Drain":      func(s *percentiles.Summary) error { return errorIn(s.Drain()) },
+		"Count":      func(s *percentiles.Summary) error { return errorIn(s.Count()) },
+		"Percentile": func(s *percentiles.Summary) error { return errorIn(s.Percentile(99)) },
+		"Check":      func(s *percentiles.Summary) error { return errorIn(s.Check(target)) },
+		"Close":      func(s *percentiles.Summary) error { s.Close(); return nil },
+	}
+	methods := reflect.TypeFor[*percentiles.Summary]()
+	for i := range methods.NumMethod() {
+		if name := methods.Method(i).Name; calls[name] == nil {
+			t.Fatalf("everyCall needs a call of %s", name)
+		}
+	}
+	return calls
+}
+
+// stateOf returns all that a caller can find out about a summary.
+func stateOf(s *percentiles.Summary) string { return fmt.Sprint(s.Bytes()) }
+
+// Each call runs out of memory at its first allocation, then at its second, and so on until it has enough.
+func TestACallThatRunsOutOfMemoryChangesNothingAndCanBeRepeated(t *testing.T) {
+	needsMemory := []string{"New", "Merge", "Bytes", "Drain"}
+	for name, call := range everyCall(t) {
+		t.Run(name, func(t *testing.T) {
+			s, undisturbed := summaryOf(t, 1, spread(10)), summaryOf(t, 1, spread(10))
 			for allowed := 0; ; allowed++ {
-				s := summaryOf(t, 1, times)
-				err := withAllocations(allowed, func() error { return call.make(s) })
-				if err == nil && allowed > 0 {
+				err := withAllocations(allowed, func() error { return call(s) })
+				if err == nil {
+					if (allowed > 0) != slices.Contains(needsMemory, name) {
+						t.Errorf("it took %d allocations", allowed)
+					}
 					break
 				}
 				expectError(t, err, percentiles.ErrAborted)
-				if call.closes {
-					expectError(t, errorIn(s.Count()), percentiles.ErrClosed)
-				} else if !bytes.Equal(must(s.Bytes()), message) {
-					t.Fatalf("the summary changed, with %d allocations", allowed)
+				if stateOf(s) != stateOf(undisturbed) {
+					t.Fatalf("with %d allocations, the summary became %.80s", allowed, stateOf(s))
 				}
-				if !bytes.Equal(must(bystander.Bytes()), message) {
-					t.Fatalf("another summary changed, with %d allocations", allowed)
-				}
+			}
+			expectError(t, call(undisturbed), nil)
+			if stateOf(s) != stateOf(undisturbed) {
+				t.Error("the failed attempts made a difference")
 			}
 		})
 	}
