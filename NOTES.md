@@ -9,7 +9,7 @@
 2. Merging summaries, in any order, gives the same answers as recording everything in one place.
 3. I'm never told that a target was met when it wasn't, or missed when it wasn't. It's only too close to call when the limit is in the percentile's own bucket.
 4. Every response time is counted exactly once, even zero or an absurdly long one.
-5. A damaged summary is refused, and a refused batch or summary changes nothing.
+5. A damaged summary is refused, and a call that's refused or runs out of memory changes nothing.
 6. No input crashes or hangs my daemon.
 7. My daemon can run for months: no call leaks memory, unless memory has already run out.
 8. Servers and their collector may run different builds. While the format's tag is the same, the same error and times give the same bytes, and those give the same answers.

@@ -62,7 +62,7 @@ func check(err error) {
 - **A verdict covers what was merged.** The library can't tell that a server is missing, or that a message came twice.
 - **Goroutines** may share a summary.
 - **Close each summary.** One that's dropped unclosed is freed after a garbage collection, but Go doesn't see its size, and so won't collect any sooner for it.
-- **Running out of memory** in the library gives `ErrAborted`, and what that call had allocated isn't freed. An aborted `Merge` or `Drain` also closes its summary, whose times are lost and whose memory isn't freed. Recording and judging need no memory.
+- **Running out of memory** in the library gives `ErrAborted`. That call changes nothing and can be made again, but what it had allocated isn't freed. Recording and judging need no memory.
 
 A summary takes 30 KB of memory at 1%, and 3.3 MB at 0.01%, however much it holds. Merging a message takes at most 12 MiB more, even if it's forged. At 1%, a server's 25,000 invented times travel as about 2 KB, recording takes about 2 ns a time in batches of 1,000, and merging and judging forty servers takes about 0.2 ms.
 
@@ -75,7 +75,7 @@ These hold for the Stet library, for every input. proved.stet states the first f
 - Valid errors, batches and questions are always accepted, and so are bytes from a summary of the same accuracy, unless the count would pass 2^63 - 1. A question needs a summary with some times in it.
 - A summary has the coarsest buckets that keep it within its error.
 - A refused batch or summary changes nothing, and changing any one byte of a summary gets it refused.
-- No input makes the library panic or loop forever. It can still run out of memory.
+- No input makes the library panic or loop forever. It can still run out of memory, but never in a call that edits a summary.
 
 The proofs stop at the library's C interface. They trust Stet's compiler, the C that it generates, and the claims of its standard library, which has the encoding and the checksum. The laws that sort the times cover up to 2^48 of them, which is the most that a list can hold.
 
@@ -83,7 +83,7 @@ The proofs stop at the library's C interface. They trust Stet's compiler, the C 
 `stet test --scripts` runs all of these.
 - **That the Go package passes numbers on exactly.** The tests have answers that change with one nanosecond of a time or a limit, or one millionth of a percent. Every percentage of six places is tried in the conversion from a float.
 - **Its locking, `Drain` and errors,** including which error each refusal gives.
-- **Memory** (hosts/go/memorytest). An allocator that counts shows that finished and refused calls leave nothing behind, that `Close` and the garbage collector free a summary, and that a summary and a merge take what's said above, with a few forged lengths for the merge. It also fails each allocation of a call in turn, for `ErrAborted`.
+- **Memory** (hosts/go/memorytest). An allocator that counts shows that finished and refused calls leave nothing behind, that `Close` and the garbage collector free a summary, and that a summary and a merge take what's said above, with a few forged lengths for the merge. It also fails each allocation of every call in turn, which has to give `ErrAborted` and leave the summary as it was.
 - **That a summary which is cut short or added to is refused.** Damage to several bytes has about one chance in four billion of passing the checksum.
 - **That the format stays the same from one build to the next.** tests/other_builds.tests has the first build's messages, which this one has to send for the same times, and read as the same percentiles.
 

@@ -210,7 +210,7 @@ export fn Summary.check(self, percent: Percent, limit: Int) -> Verdict fails Pro
   }
 }
 
-// Returns the summary as bytes that `merge` accepts. Equal summaries give equal bytes.
+// Returns the summary as bytes that `Message.read` accepts. Equal summaries give equal bytes.
 export fn Summary.to_bytes(self) -> List<u8> {
   claim terminates
 
@@ -234,24 +234,14 @@ pub fn Summary.to_packet(self) -> Packet {
   Packet { precision: @precision, entries }
 }
 
-// Adds the response times of another summary, which is given as its bytes. It adds all or none.
-export fn Summary.merge(edit self, data: [u8]) fails Problem {
-  claim terminates
-  claim never allocates
-  claim if fails { identical(self, old self) }
-  claim @precision == old @precision
-  claim if succeeds { wire.decode(data) returns _ }
-  claim if wire.decode(data) returns packet {
-    succeeds
-      == (packet.precision == @precision
-        and old @total + total_of(packet.entries) <= Int.max_value())
-  }
+// Another summary's bytes, which have been checked and are ready to merge. Reading them takes
+// memory, so it's a separate call, which edits nothing.
+pub type Message { pub readonly packet: Packet }
 
-  claim if succeeds and wire.decode(data) returns packet {
-    @total == old @total + total_of(packet.entries) and every bucket, count in @counts {
-      count == (old @counts)[bucket] + total_in(bucket, packet.entries)
-    }
-  }
+export fn Message.read(data: [u8]) -> Message fails Problem {
+  claim terminates
+  claim succeeds == (wire.decode(data) returns _)
+  claim if succeeds { result.packet == wire.decode(data) }
 
   packet = wire.decode(data) catch e {
     fail match e {
@@ -260,6 +250,26 @@ export fn Summary.merge(edit self, data: [u8]) fails Problem {
     }
   }
 
+  Message { packet }
+}
+
+// Adds the response times of another summary. It adds all or none.
+export fn Summary.merge(edit self, message: Message) fails Problem {
+  claim terminates
+  claim never allocates
+  claim if fails { identical(self, old self) }
+  claim @precision == old @precision
+  claim succeeds
+    == (message.packet.precision == @precision
+      and old @total + total_of(message.packet.entries) <= Int.max_value())
+
+  claim if succeeds {
+    @total == old @total + total_of(message.packet.entries) and every bucket, count in @counts {
+      count == (old @counts)[bucket] + total_in(bucket, message.packet.entries)
+    }
+  }
+
+  packet = message.packet
   if packet.precision != @precision { fail :different_accuracy }
   total = total_after(@total, packet.entries) else fail :too_many
   for at, entry in packet.entries {

@@ -127,9 +127,11 @@ test "a verdict agrees with the times themselves" (samples: Samples, asked: Hund
   }
 }
 
+fn Summary.merge_bytes(edit self, data: [u8]) { @merge(Message.read(data)) }
+
 fn merged(parts: [List<u8>]) -> Summary {
   var fleet = Summary(1)
-  for part in parts { fleet.merge(part) }
+  for part in parts { fleet.merge_bytes(part) }
   fleet
 }
 
@@ -152,10 +154,10 @@ test "a refused summary changes nothing" {
   var fleet = summary_of([5, 5000])
   var damaged = summary_of([7]).to_bytes()
   damaged[12] ^= 1
-  expect fleet.merge(damaged) fails :damaged
-  expect fleet.merge([]) fails :damaged
-  expect fleet.merge(summary_of([7], 5).to_bytes()) fails :different_accuracy
-  expect fleet.merge(summary_of([7], 0.1).to_bytes()) fails :different_accuracy
+  expect fleet.merge_bytes(damaged) fails :damaged
+  expect fleet.merge_bytes([]) fails :damaged
+  expect fleet.merge_bytes(summary_of([7], 5).to_bytes()) fails :different_accuracy
+  expect fleet.merge_bytes(summary_of([7], 0.1).to_bytes()) fails :different_accuracy
   expect fleet == summary_of([5, 5000])
 }
 
@@ -164,10 +166,10 @@ fn bytes_of(entries: [Entry]) -> List<u8> { wire.encode(Packet { precision: 6, e
 test "a summary can be filled to the last count, and no further" {
   most = Entry { bucket: 1, count: Int.max_value() - 1 }
   var fleet = summary_of([100])
-  expect fleet.merge(bytes_of([most, Entry { bucket: 2, count: 1 }])) fails :too_many
+  expect fleet.merge_bytes(bytes_of([most, Entry { bucket: 2, count: 1 }])) fails :too_many
   expect fleet == summary_of([100])
 
-  fleet.merge(bytes_of([most]))
+  fleet.merge_bytes(bytes_of([most]))
   expect fleet.record([1]) fails :too_many
   expect fleet.count() == Int.max_value()
   expect fleet.percentile(99.999999).time == 1 and fleet.percentile(100).time == 100

@@ -3,7 +3,7 @@
 part proofs/ranks
 
 import ./buckets { Precision, Time }
-import ./percentiles { Percent, Problem, Summary, count_in }
+import ./percentiles { Message, Percent, Problem, Summary, count_in }
 
 const whole: Percent = 100
 
@@ -94,7 +94,7 @@ pub fn merging_counts_each_time_once(
   proved require fleet.precision == server.precision
   claim result
 
-  fleet.merge(server.to_bytes()) catch _ {
+  fleet.merge(Message.read(server.to_bytes())) catch _ {
     return proof_only(fleet.total + server.total > Int.max_value())
   }
 
@@ -200,7 +200,7 @@ pub fn collected(error: Percent, servers: [List<Int>]) -> Summary fails Problem 
     prove all_of(servers[..at + 1]) == all_of(servers[..at]) + times
     prove all_of(servers) == all_of(servers[..at]) + times + all_of(servers[at + 1..])
     server.record(times)
-    fleet.merge(server.to_bytes())
+    fleet.merge(Message.read(server.to_bytes()))
     server.clear()
   }
 

@@ -5,7 +5,7 @@
 // go in which bucket, that's a new format with a new tag (wire.stet).
 
 import codec
-import ../percentiles { Percent, Summary }
+import ../percentiles { Message, Percent, Summary }
 
 const millisecond = 1_000_000
 
@@ -38,7 +38,7 @@ fn recorded(error: Percent, batch: [Int]) -> Summary {
 
 fn received(error: Percent, hex: Str) -> Summary {
   var summary = Summary(error)
-  summary.merge(codec.from_hex(hex) else panic("that isn't hex"))
+  summary.merge(Message.read(codec.from_hex(hex) else panic("that isn't hex")))
   summary
 }
 
@@ -83,7 +83,7 @@ test "a count of any width is sent as it was in the first build" {
   )
 
   var fleet = recorded(1, [12 * millisecond])
-  for _ in 0..doublings { fleet.merge(fleet.to_bytes()) }
+  for _ in 0..doublings { fleet.merge(Message.read(fleet.to_bytes())) }
   expect codec.hex(fleet.to_bytes()) == hex
   expect received(1, hex).count() == 1 << doublings
   expect received(1, hex).percentile(50).time == Sent.usual.p50

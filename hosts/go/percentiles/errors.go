@@ -22,8 +22,7 @@ var (
 	ErrClosed            = errors.New("percentiles: the summary is closed")
 )
 
-// ErrAborted means that a call was cut short, as it is if memory runs out. If the call was
-// changing a summary, that summary is closed.
+// ErrAborted means that memory ran out. The call has changed nothing, and may be made again.
 var ErrAborted = errors.New("percentiles: the call was aborted")
 
 func errorOf(problem C.percentiles_Problem) error {

@@ -64,12 +64,21 @@ func (s *Summary) read(call func(*handle) status) error {
 	return attempt(func() status { return call(s.handle) })
 }
 
-// edit makes a call that changes the summary.
+// edit makes a call that changes the summary. That call mustn't need memory.
 func (s *Summary) edit(call func(*handle) status) error {
+	return s.prepareAndEdit(func(*handle) error { return nil }, call)
+}
+
+// prepareAndEdit is like edit, but first does some work that may need memory, in the same step.
+// That work only reads the summary, so if it fails, the summary is as it was.
+func (s *Summary) prepareAndEdit(prepare func(*handle) error, call func(*handle) status) error {
 	s.lock.Lock()
 	defer s.lock.Unlock()
 	if s.handle == nil {
 		return ErrClosed
+	}
+	if err := prepare(s.handle); err != nil {
+		return err
 	}
 	err := attempt(func() status { return call(s.handle) })
 	if err != nil {

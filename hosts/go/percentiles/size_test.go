@@ -36,11 +36,12 @@ func TestAForgedLengthTakesNoMemory(t *testing.T) {
 	expectError(t, s.Merge(withChecksum(forged)), ErrDamaged)
 }
 
-func TestRunningOutOfMemoryOnlyClosesASummaryThatWasChanging(t *testing.T) {
-	outOfMemory := func(*handle) status { return 1 }
+// The library's edits need no memory and can't panic, so only a fault in it could abort one.
+func TestAnAbortOnlyClosesASummaryThatWasChanging(t *testing.T) {
+	abort := func(*handle) status { return 1 }
 	s := summaryOf(t, 1, 5)
-	expectError(t, s.read(outOfMemory), ErrAborted)
+	expectError(t, s.read(abort), ErrAborted)
 	expectError(t, errorIn(s.Count()), nil)
-	expectError(t, s.edit(outOfMemory), ErrAborted)
+	expectError(t, s.edit(abort), ErrAborted)
 	expectError(t, errorIn(s.Count()), ErrClosed)
 }
