@@ -28,6 +28,16 @@ func TestAMomentWithoutMemoryDoesNotHideAnOutage(t *testing.T) {
 	}
 }
 
+func TestRetryingDoesNotMakeAShortageWorse(t *testing.T) {
+	fleet := summaryOf(t, 0.01, spread(20_000))
+	message := must(fleet.Bytes())
+	before := held()
+	for range 10 {
+		expectError(t, withAllocations(12, func() error { return fleet.Merge(message) }), percentiles.ErrAborted)
+	}
+	expectHeld(t, "after ten attempts", before)
+}
+
 type call func(*percentiles.Summary) error
 
 // everyCall returns a valid call of New and of each method, for a summary at 1% with some times in it.
