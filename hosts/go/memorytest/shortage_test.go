@@ -81,6 +81,7 @@ func TestACallThatRunsOutOfMemoryChangesNothingAndCanBeRepeated(t *testing.T) {
 		t.Run(name, func(t *testing.T) {
 			s, undisturbed := summaryOf(t, 1, spread(10)), summaryOf(t, 1, spread(10))
 			for allowed := 0; ; allowed++ {
+				before := held()
 				err := withAllocations(allowed, func() error { return call(s) })
 				if err == nil {
 					if (allowed > 0) != slices.Contains(needsMemory, name) {
@@ -89,6 +90,7 @@ func TestACallThatRunsOutOfMemoryChangesNothingAndCanBeRepeated(t *testing.T) {
 					break
 				}
 				expectError(t, err, percentiles.ErrAborted)
+				expectHeld(t, fmt.Sprintf("after running out at allocation %d", allowed+1), before)
 				if stateOf(s) != stateOf(undisturbed) {
 					t.Fatalf("with %d allocations, the summary became %.80s", allowed, stateOf(s))
 				}
