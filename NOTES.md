@@ -11,7 +11,7 @@
 4. Every response time is counted exactly once, even zero or an absurdly long one.
 5. A damaged summary is refused, and a call that's refused or runs out of memory changes nothing.
 6. No input crashes or hangs my daemon.
-7. My daemon can run for months: no call leaks memory, unless memory has already run out.
+7. My daemon can run for months: no call leaks memory, even if it runs out.
 8. Servers and their collector may run different builds. While the format's tag is the same, the same error and times give the same bytes, and those give the same answers.
 
 ## Other rules

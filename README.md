@@ -62,9 +62,9 @@ func check(err error) {
 - **A verdict covers what was merged.** The library can't tell that a server is missing, or that a message came twice.
 - **Goroutines** may share a summary.
 - **Close each summary.** One that's dropped unclosed is freed after a garbage collection, but Go doesn't see its size, and so won't collect any sooner for it.
-- **Running out of memory** in the library gives `ErrAborted`. That call changes nothing and can be made again, but what it had allocated isn't freed. Recording and judging need no memory.
+- **Running out of memory** in the library gives `ErrAborted`. That call changes nothing and leaks nothing, so it can be made again. Recording and judging need no memory.
 
-A summary takes 30 KB of memory at 1%, and 3.3 MB at 0.01%, however much it holds. Merging a message takes at most 12 MiB more, even if it's forged. At 1%, a server's 25,000 invented times travel as about 2 KB, recording takes about 2 ns a time in batches of 1,000, and merging and judging forty servers takes about 0.2 ms.
+A summary takes 30 KB of memory at 1%, and 3.3 MB at 0.01%, however much it holds. Merging a message takes at most 12.6 MB more, even if it's forged. At 1%, a server's 25,000 invented times travel as about 2 KB, recording takes about 2 ns a time in batches of 1,000, and merging and judging forty servers takes about 0.2 ms.
 
 ## What's proved
 These hold for the Stet library, for every input. proved.stet states the first five about the recorded times themselves. Its last laws start from an error and each server's times, make the calls that a daemon would, and compare the collector's answers with the sorted times.
@@ -83,7 +83,7 @@ The proofs stop at the library's C interface. They trust Stet's compiler, the C 
 `stet test --scripts` runs all of these.
 - **That the Go package passes numbers on exactly.** The tests have answers that change with one nanosecond of a time or a limit, or one millionth of a percent. Every percentage of six places is tried in the conversion from a float.
 - **Its locking, `Drain` and errors,** including which error each refusal gives.
-- **Memory** (hosts/go/memorytest). An allocator that counts shows that finished and refused calls leave nothing behind, that `Close` and the garbage collector free a summary, and that a summary and a merge take what's said above, with a few forged lengths for the merge. It also fails each allocation of every call in turn, which has to give `ErrAborted` and leave the summary as it was.
+- **Memory** (hosts/go/memorytest). An allocator that counts shows that finished and refused calls leave nothing behind, that `Close` and the garbage collector free a summary, and that a summary and a merge take what's said above, with a few forged lengths for the merge. It also fails each allocation of every call in turn, which has to give `ErrAborted` and leave the summary and the library's memory as they were.
 - **That a summary which is cut short or added to is refused.** Damage to several bytes has about one chance in four billion of passing the checksum.
 - **That the format stays the same from one build to the next.** tests/other_builds.tests has the first build's messages, which this one has to send for the same times, and read as the same percentiles.
 

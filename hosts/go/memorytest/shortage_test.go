@@ -129,7 +129,8 @@ func TestNoMessageTakesMoreMemoryThanTheLargestSummary(t *testing.T) {
 	largest := summaryOf(t, 0.01, spread(20_000))
 	genuine := must(largest.Bytes())
 	limit := peakDuring(func() { expectError(t, largest.Merge(genuine), nil) })
-	if limit > 12<<20 { // Its list of entries doubles from 4 MiB to 8, and for a moment has both.
+	// Its list of entries doubles from 4 MiB to 8, and for a moment has both. Its heap takes 3 KiB.
+	if limit > 12<<20+4<<10 {
 		t.Errorf("merging the largest summary took %d bytes", limit)
 	}
 

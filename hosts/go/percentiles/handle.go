@@ -87,8 +87,7 @@ func (s *Summary) prepareAndEdit(prepare func(*handle) error, call func(*handle)
 	return err
 }
 
-// attempt makes a call, and turns an abort into an error. Every call passes nil for its heap, so
-// that readers can run side by side and what they return belongs to no summary.
+// attempt makes a call, and turns an abort into an error.
 func attempt(call func() status) error {
 	// The reason for an abort belongs to the thread.
 	runtime.LockOSThread()
