@@ -35,6 +35,15 @@ func expectHeld(t *testing.T, when string, want int64) {
 	}
 }
 
+// collectDownTo collects garbage until the library holds no more than size, or it's plain that it won't.
+func collectDownTo(size int64) {
+	// Cleanups run in the background, some time after a collection.
+	for deadline := time.Now().Add(20 * time.Second); held() > size && time.Now().Before(deadline); {
+		runtime.GC()
+		time.Sleep(time.Millisecond)
+	}
+}
+
 // spread returns times from zero to the longest, each a step of 1/divisor above the last.
 func spread(divisor time.Duration) (times []time.Duration) {
 	for next := time.Duration(0); next >= 0; next += next/divisor + 1 {
@@ -136,11 +145,7 @@ func TestTheCollectorOnlyFreesSummariesThatWereDroppedUnclosed(t *testing.T) {
 		must(percentiles.New(1))
 	}
 
-	// Cleanups run in the background, some time after a collection.
-	for deadline := time.Now().Add(20 * time.Second); held() > before && time.Now().Before(deadline); {
-		runtime.GC()
-		time.Sleep(time.Millisecond)
-	}
+	collectDownTo(before)
 	// This gives any cleanup that shouldn't run a chance to.
 	runtime.GC()
 	time.Sleep(50 * time.Millisecond)
