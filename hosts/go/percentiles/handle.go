@@ -22,17 +22,23 @@ type (
 )
 
 // A Summary counts response times in logarithmic buckets. Make one with New. Any number of
-// goroutines may use it at once.
+// goroutines may use it at once. A copy of a Summary is another name for the same one.
 type Summary struct {
+	*owner // This is nil if New didn't make the summary, which then counts as closed.
+}
+
+// An owner holds a summary's memory. Callers can't reach one to copy it, so that memory always has
+// one lock, and is only freed once nothing can use it.
+type owner struct {
 	lock    sync.RWMutex
 	handle  *handle // This is nil once the summary is closed.
 	cleanup runtime.Cleanup
 }
 
 func own(made handle) *Summary {
-	s := &Summary{handle: &made}
-	s.cleanup = runtime.AddCleanup(s, drop, s.handle)
-	return s
+	o := &owner{handle: &made}
+	o.cleanup = runtime.AddCleanup(o, drop, o.handle)
+	return &Summary{o}
 }
 
 func drop(h *handle) { C.percentiles_drop_Summary(h) }
@@ -40,6 +46,9 @@ func drop(h *handle) { C.percentiles_drop_Summary(h) }
 // Close frees the summary's memory without waiting for the garbage collector. Later calls return
 // ErrClosed, and closing it again does nothing.
 func (s *Summary) Close() {
+	if s.owner == nil {
+		return
+	}
 	s.lock.Lock()
 	defer s.lock.Unlock()
 	if s.handle != nil {
@@ -47,15 +56,18 @@ func (s *Summary) Close() {
 	}
 }
 
-func (s *Summary) release() *handle {
-	h := s.handle
-	s.handle = nil
-	s.cleanup.Stop()
+func (o *owner) release() *handle {
+	h := o.handle
+	o.handle = nil
+	o.cleanup.Stop()
 	return h
 }
 
 // read makes a call that leaves the summary as it is.
 func (s *Summary) read(call func(*handle) status) error {
+	if s.owner == nil {
+		return ErrClosed
+	}
 	s.lock.RLock()
 	defer s.lock.RUnlock()
 	if s.handle == nil {
@@ -72,6 +84,9 @@ func (s *Summary) edit(call func(*handle) status) error {
 // prepareAndEdit is like edit, but first does some work that may need memory, in the same step.
 // That work only reads the summary, so if it fails, the summary is as it was.
 func (s *Summary) prepareAndEdit(prepare func(*handle) error, call func(*handle) status) error {
+	if s.owner == nil {
+		return ErrClosed
+	}
 	s.lock.Lock()
 	defer s.lock.Unlock()
 	if s.handle == nil {

@@ -159,6 +159,13 @@ func TestAClosedSummaryRefusesCalls(t *testing.T) {
 	expectError(t, s.Merge(must(summaryOf(t, 1, 5).Bytes())), ErrClosed)
 }
 
+func TestASummaryThatNewDidNotMakeIsClosed(t *testing.T) {
+	var s Summary
+	expectError(t, s.Record(nil), ErrClosed)
+	expectError(t, errorIn(s.Count()), ErrClosed)
+	s.Close()
+}
+
 func BenchmarkRecord(b *testing.B) {
 	s, batch := summaryOf(b, 1), traffic(1, 1000)
 	for b.Loop() {
