@@ -1,6 +1,7 @@
 package main
 
 import (
+	"math/rand/v2"
 	"slices"
 	"strings"
 	"testing"
@@ -41,5 +42,45 @@ func TestAServerThatIsSlowAndGarbledDoesNotHideAnOutage(t *testing.T) {
 
 	if got := reportOf(t, messages); strings.Contains(got, "  met") || !strings.Contains(got, "PAGE") {
 		t.Errorf("the target was missed, but the report is:\n%s", got)
+	}
+}
+
+// Whichever messages go wrong, what's said of the fleet is true of all of its responses, and a
+// missed target always pages someone.
+func TestAReportIsTrueOfTheWholeFleet(t *testing.T) {
+	random := rand.New(rand.NewPCG(1, 0))
+	for range 2000 {
+		var messages [][]byte
+		total, slow, isAllHeard := 0, 0, true
+		for range 1 + random.IntN(4) {
+			count, each := random.IntN(3)*500, target.Limit/2
+			if random.IntN(2) == 0 {
+				count, each = random.IntN(12), target.Limit*2
+				slow += count
+			}
+			total += count
+			message := sent(t, count, each)
+			switch random.IntN(8) {
+			case 0:
+				message[random.IntN(len(message))] ^= 1
+				isAllHeard = false
+			case 1:
+				message = nil // It never came.
+				isAllHeard = false
+			}
+			messages = append(messages, message)
+		}
+
+		got := reportOf(t, messages)
+		isMet := total > 0 && slow*100 <= total
+		isMissed := slow*100 > total
+		saysMet, saysMissed := strings.Contains(got, "  met"), strings.Contains(got, "  missed")
+		isPaged := strings.Contains(got, "PAGE")
+		isWrong := saysMet && !isMet || saysMissed && !isMissed || !isMet && !isPaged
+		// No time is near the limit, so a fleet that was all heard has a plain answer.
+		isEvasive := isAllHeard && (saysMet != isMet || saysMissed != isMissed || isPaged == isMet)
+		if isWrong || isEvasive {
+			t.Fatalf("%d of %d responses were slow, but the report is:\n%s", slow, total, got)
+		}
 	}
 }
