@@ -59,7 +59,7 @@ func check(err error) {
 - **Zero and extreme times** are counted like any other, up to the longest `time.Duration`, and zero comes back exactly. A negative time gets its whole batch refused.
 - **An empty summary** gives `ErrEmpty`, and never `Met`.
 - **Damaged bytes** give `ErrDamaged`. The checksum catches accidents and not forgery. The format is in wire.stet.
-- **A verdict covers what was merged.** The library can't tell that a server is missing, or that a message came twice.
+- **A verdict covers what was merged.** The library can't tell that a server is missing, or that a message came twice. Keep one message for each server, and don't trust a verdict unless they all merged. fleetwatch shows how.
 - **Goroutines** may share a summary. A copy of a `Summary` is another name for the same one, so closing either closes both.
 - **Close each summary.** One that's dropped unclosed is freed after a garbage collection, but Go doesn't see its size, and so won't collect any sooner for it.
 - **Running out of memory** in the library gives `ErrAborted`. That call changes nothing and leaks nothing, so it can be made again. Recording and judging need no memory.
@@ -85,6 +85,7 @@ The proofs stop at the library's C interface. They trust Stet's compiler, the C 
 - **Its locking, `Drain` and errors,** including which error each refusal gives.
 - **Memory** (hosts/go/memorytest). An allocator that counts shows that finished and refused calls leave nothing behind, that `Close` and the garbage collector free a summary, but not while a copy can still use it, and that a summary and a merge take what's said above, with a few forged lengths for the merge. It also fails each allocation of every call in turn, which has to give `ErrAborted` and leave the summary and the library's memory as they were.
 - **That a summary which is cut short or added to is refused.** Damage to several bytes has about one chance in four billion of passing the checksum.
+- **That fleetwatch's verdict is true of the whole fleet,** and that it pages for a missed target, even if messages are damaged or lost.
 - **That the format stays the same from one build to the next.** tests/other_builds.tests has the first build's messages, which this one has to send for the same times, and read as the same percentiles.
 
 The speeds above were measured by hand, and nothing checks them.

@@ -90,7 +90,8 @@ func (m minute) traffic(random *rand.Rand, server int) []time.Duration {
 	return times
 }
 
-// report merges one message from each server, and judges the fleet.
+// report merges one message from each server, and judges the fleet. Each server has its own place in
+// messages, which is nil if nothing came, so none can be overlooked or counted twice.
 func report(out io.Writer, messages [][]byte) error {
 	fleet, err := percentiles.New(errorPercent)
 	if err != nil {
@@ -106,6 +107,11 @@ func report(out io.Writer, messages [][]byte) error {
 		}
 		heard++
 	}
+	// A verdict only covers what was merged, and a server that's left out may be the slow one.
+	if heard < len(messages) {
+		fmt.Fprintf(out, "  PAGE: can't judge the fleet from %d of %d servers\n", heard, len(messages))
+		return nil
+	}
 
 	verdict, err := fleet.Check(target)
 	if errors.Is(err, percentiles.ErrEmpty) {
@@ -119,8 +125,7 @@ func report(out io.Writer, messages [][]byte) error {
 		return err
 	}
 
-	// A verdict only covers what was merged, so say how much of the fleet that was.
-	fmt.Fprintf(out, "  %v on %d of %d servers: p%v is %s (%s to %s)\n", verdict, heard, len(messages),
+	fmt.Fprintf(out, "  %v: p%v is %s (%s to %s)\n", verdict,
 		target.Percent, short(estimate.Time), short(estimate.AtLeast), short(estimate.AtMost))
 	if verdict == percentiles.Missed {
 		fmt.Fprintln(out, "  PAGE: the fleet is too slow")

@@ -6,18 +6,18 @@ func Example() {
 	// Target: 99% of responses within 250ms
 	//
 	// a calm fleet
-	//   met on 40 of 40 servers: p99 is 160.4ms (159.4ms to 161.5ms)
+	//   met: p99 is 160.4ms (159.4ms to 161.5ms)
 	//
 	// load creeps up
-	//   too close to call on 40 of 40 servers: p99 is 250.6ms (249.6ms to 251.7ms)
+	//   too close to call: p99 is 250.6ms (249.6ms to 251.7ms)
 	//
 	// two slow servers
-	//   missed on 40 of 40 servers: p99 is 666.9ms (662.7ms to 671.1ms)
+	//   missed: p99 is 666.9ms (662.7ms to 671.1ms)
 	//   PAGE: the fleet is too slow
 	//
 	// a bad link
 	//   left out server 0: percentiles: the bytes aren't an intact summary
-	//   met on 39 of 40 servers: p99 is 160.4ms (159.4ms to 161.5ms)
+	//   PAGE: can't judge the fleet from 39 of 40 servers
 	//
 	// no traffic
 	//   PAGE: no server reported a response
