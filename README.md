@@ -68,7 +68,7 @@ A summary takes 30 KB of memory at 1%, and 3.3 MB at 0.01%, however much it hold
 
 ## What's proved
 These hold for the Stet library, for every input. proved.stet states the first five about the recorded times themselves. Its last laws start from an error and each server's times, make the calls that a daemon would, and compare the collector's answers with the sorted times.
-- Every percentile is within the error that was asked for, and the true one is between the estimate's bounds. Any times have exactly one true percentile, which is the one that sorting them gives.
+- Every percentile is within the error that was asked for, and both it and the true one are between the estimate's bounds, which are at most twice the error apart. Any times have exactly one true percentile, which is the one that sorting them gives.
 - A target that's called met was met, and one that's called missed was missed. It's only too close to call if the limit is in the same bucket as the true percentile, and so within twice the error of it.
 - Recording a batch, or merging a summary's bytes, counts each time exactly once. The count is the number of those times, and clearing a summary forgets them all.
 - Summaries of the same times at the same accuracy are identical, whatever order of records and merges made them.

@@ -228,6 +228,10 @@ pub proof fn a_fleets_percentile_is_within_the_error(
   claim estimate.at_least <= truth <= estimate.at_most
   claim (estimate.time - truth).abs() * 100_000_000 <= truth * error.units
 
+  // The bounds are close enough to be of use.
+  claim estimate.at_least <= estimate.time <= estimate.at_most
+  claim (estimate.at_most - estimate.at_least) * 100_000_000 <= 2 * truth * error.units
+
   the_percentile_is_the_nearest_rank(all_of(servers), percent, truth)
   a_percentile_is_within_the_error(
     collected(error, servers),
@@ -236,6 +240,12 @@ pub proof fn a_fleets_percentile_is_within_the_error(
     percent,
     truth,
   )
+
+  fleet = collected(error, servers)
+  bucket = fleet.percentile_bucket(percent)
+  width = buckets.highest(fleet.precision, bucket) - buckets.lowest(fleet.precision, bucket)
+  buckets.is_narrow(fleet.precision, bucket)
+  scale_error(width, 2 * truth, 2 << fleet.precision, error.units)
 }
 
 // Nobody is woken up for nothing, no outage is hidden, and a limit that's far from the true
@@ -258,11 +268,6 @@ pub proof fn a_fleets_verdict_can_be_trusted(
   }
 
   a_fleets_percentile_is_within_the_error(error, servers, percent)
-  fleet = collected(error, servers)
-  bucket = fleet.percentile_bucket(percent)
-  width = buckets.highest(fleet.precision, bucket) - buckets.lowest(fleet.precision, bucket)
-  buckets.is_narrow(fleet.precision, bucket)
-  scale_error(width, 2 * truth, 2 << fleet.precision, error.units)
 }
 
 // However the times were shared among the servers, and whichever order those were merged in, the
