@@ -74,7 +74,7 @@ These hold for the Stet library, for every input. proved.stet states the first f
 - Summaries of the same times at the same accuracy are identical, whatever order of records and merges made them.
 - Valid errors, batches and questions are always accepted, and so are bytes from a summary of the same accuracy, unless the count would pass 2^63 - 1. A question needs a summary with some times in it.
 - A summary has the coarsest buckets that keep it within its error.
-- A refused batch or summary changes nothing, and changing any one byte of a summary gets it refused.
+- A refused batch or summary changes nothing, and changing any one byte of a summary gets it refused. So does another format's tag.
 - No input makes the library panic or loop forever. It can still run out of memory, but never in a call that edits a summary.
 
 The proofs stop at the library's C interface. They trust Stet's compiler, the C that it generates, and the claims of its standard library, which has the encoding and the checksum. The laws that sort the times cover up to 2^48 of them, which is the most that a list can hold.

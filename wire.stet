@@ -40,6 +40,9 @@ pub fn encode(packet: Packet) -> List<u8> {
 }
 
 pub fn decode(data: [u8]) -> Packet fails Unreadable {
+  // Another format's buckets may stand for other times, even if its bytes would read as a Packet.
+  claim if succeeds { data.starts_with(tag) }
+
   if data.size < tag.size + checksum_size { fail :damaged }
   checked = data[..data.size - checksum_size]
   if data.le32(checked.size) != crc.crc32c(0, checked) { fail :damaged }
