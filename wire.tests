@@ -44,6 +44,21 @@ test "a summary that was cut short or added to is refused, even with a new check
   expect decode(with_checksum(concat([contents, [0]]))) fails :damaged
 }
 
+// The checksum would catch nearly all of these, so it's mended, to leave them to the reader.
+test "no summary is the start of another" (counts: List<(u16, u32)>, extra: List<u8>) {
+  entries = counts.map(((bucket, count)) => Entry { bucket, count: Int(count) + 1 })
+  data = encode(Packet { precision: buckets.max_precision, entries })
+  contents = data[..data.size - checksum_size]
+  expect decode(with_checksum(contents)) succeeds
+  for size in 0..contents.size {
+    expect decode(with_checksum(contents[..size])) fails :damaged
+  }
+
+  if not extra.is_empty() {
+    expect decode(with_checksum(concat([contents, extra]))) fails :damaged
+  }
+}
+
 test "a later format isn't mistaken for this one" {
   expect decode(with_checksum(concat(["RTP2", bytes.encode(sample())]))) fails :unknown_format
 }
