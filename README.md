@@ -60,8 +60,8 @@ func check(err error) {
 - **An empty summary** gives `ErrEmpty`, and never `Met`.
 - **Damaged bytes** give `ErrDamaged`. The checksum catches accidents and not forgery. The format is in wire.stet.
 - **A verdict covers what was merged.** The library can't tell that a server is missing, or that a message came twice. Keep one message for each server, and don't trust a verdict unless they all merged. fleetwatch shows how.
-- **Goroutines** may share a summary. A copy of a `Summary` is another name for the same one, so closing either closes both.
-- **Close each summary.** One that's dropped unclosed is freed after a garbage collection, but Go doesn't see its size, and so won't collect any sooner for it.
+- **Goroutines** may share a summary. A copy of a `Summary` is another name for the same one, so closing either closes both. Don't change a batch or a message until the call that has it returns, since the library reads it in place, and the race detector can't see that.
+- **Close each summary.** One that's dropped unclosed is freed after a garbage collection, but Go doesn't see its size, so a daemon that makes little other garbage can run out of memory first.
 - **Running out of memory** in the library gives `ErrAborted`. That call changes nothing and leaks nothing, so it can be made again. Recording and judging need no memory.
 
 A summary takes 30 KB of memory at 1%, and 3.3 MB at 0.01%, however much it holds. Merging a message takes at most 12.6 MB more, even if it's forged. At 1%, a server's 25,000 invented times travel as about 2 KB, recording takes about 2 ns a time in batches of 1,000, and merging and judging forty servers takes about 0.2 ms.
@@ -75,7 +75,7 @@ These hold for the Stet library, for every input. proved.stet states the first f
 - Valid errors, batches and questions are always accepted, and so are bytes from a summary of the same accuracy, unless the count would pass 2^63 - 1. A question needs a summary with some times in it.
 - A summary has the coarsest buckets that keep it within its error.
 - A refused batch or summary changes nothing, and changing any one byte of a summary gets it refused. So does another format's tag.
-- No input makes the library panic or loop forever. It can still run out of memory, but never in a call that edits a summary.
+- No input makes the library panic or loop forever. It can still run out of memory while it makes a summary, or reads or writes a message, but not while it's editing a summary.
 
 The proofs stop at the library's C interface. They trust Stet's compiler, the C that it generates, and the claims of its standard library, which has the encoding and the checksum. The laws that sort the times cover up to 2^48 of them, which is the most that a list can hold.
 
