@@ -1,11 +1,7 @@
 # Notes
 
 ## Open questions
-- **Is a target met when there was no traffic?** SPEC.md doesn't say. Silence may be an outage, so an empty summary gives no verdict and no percentile, but an error that the daemon can page on.
-- **Should summaries of different accuracies merge?** Today they're refused unless their buckets are the same, so changing the fleet's accuracy means changing it on every server and the collector together. A collector could take in finer summaries with no loss, since their buckets fit inside its own.
-- **Should a server that wasn't heard page someone?** The library doesn't know the fleet, so it can't tell that a message is missing or came twice, and either can change a verdict. fleetwatch keeps one message for each server, and pages in place of a verdict if any is missing or refused. It could wait for a second bad period, which would page less and notice an outage later. It doesn't page for a server that reports no traffic while others have some.
-- **Can anyone untrusted send to the collector?** Today the daemon has to check who sent a message. A forged one of 27 bytes can turn any verdict into "met". The library could sign messages, but that needs a key on every server, and a new format.
-- **Must a daemon be safe if it never closes its summaries?** Today it has to close them. Go can't see their size, so a thousand dropped at 0.01% held 3.3 GB and caused no collection. Giving each as much Go memory again would make Go notice, and could double a summary's cost.
+- **Should a collector accept a report whose own counts pass 2^63 - 1?** No summary can send one, so it's forged or faulty. Today it's refused with `ErrTooMany`, as a merge refuses it, and its server stays missing. Accepting it would shut out that server's real report, and get every question that adds it up refused.
 
 ## Rules that must always hold
 1. Every percentile is within the relative error that I asked for.
@@ -16,10 +12,21 @@
 6. No input crashes or hangs my daemon.
 7. My daemon can run for months: no call leaks memory, even if it runs out.
 8. Servers and their collector may run different builds. While the format's tag is the same, the same error and times give the same bytes, and those give the same answers.
+9. I'm only told that a window met or missed its target when every report that it's owed has come.
+10. However reports are delayed, reordered or repeated, a window's answers are those of recording each accepted report's responses once, in one place.
+11. The number of a server's heard responses that were really over the limit is always between its two counts.
+12. A collector's memory follows the size of the reports that it keeps, and isn't a whole summary for each.
 
 ## Other rules
 - A summary uses the coarsest buckets that keep it within its error, so its real error is a power of two: asking for 1% gives 1/128. Two summaries merge if their errors lead to the same buckets, as 1% and 1.5% do.
 - A target of 0%, or with a negative limit, is refused. The 0th percentile is the fastest response.
 - A percentage with a seventh decimal place is refused, and not rounded. Only a float's own rounding is forgiven, up to one part in 10^15, so `0.07 * 100` means 7.
-- A `Summary` that `New` didn't make counts as closed. A nil `*Summary` panics, as a nil pointer does in Go.
+- A `Summary` that the package didn't make counts as closed, and so does such a `Collector`. A nil pointer to either panics, as is usual in Go.
 - Intact bytes in another version of the format give `ErrUnknownFormat`, and not `ErrDamaged`.
+- Silence gives no verdict: a complete window with no responses gives `ErrEmpty`, as an empty summary does. One server's empty report among others that have traffic is nothing special.
+- The daemon checks who sent a report, and closes each summary and collector that it makes.
+- A period's number is checked before its roster. A question's target or limit is checked before its window, and its window before its name.
+- A window with a report missing is incomplete, even if what was heard is empty or too many to add up.
+- Who is slow adds up each server by itself, so it's only refused as too many if one server's responses pass 2^63 - 1.
+- Reports are compared by their bytes, so other bytes for the same counts are a conflict.
+- fleetwatch pages as soon as a server is unheard, and judges the period again if its report comes late.
