@@ -1,6 +1,7 @@
 // Folds response times into small summaries that can be merged across a fleet.
 
 import ./buckets { Precision }
+import ./memory
 import ./wire { Entry, Packet }
 
 // A panic would cost the daemon its summary.

@@ -4,6 +4,7 @@
 package memorytest
 
 // #include "allocator.h"
+// #include "../percentiles/lib/percentiles.h"
 import "C"
 
 import (
@@ -11,6 +12,9 @@ import (
 
 	_ "fleetwide/percentiles"
 )
+
+// scratchRecordSize is the size of the record that a call makes to keep track of its scratch memory.
+const scratchRecordSize = C.sizeof_percentiles_Heap
 
 func init() { C.install_allocator() }
 

@@ -81,6 +81,24 @@ func TestASummaryHasAFixedSizeUntilItIsClosed(t *testing.T) {
 	}
 }
 
+// If the record came from anywhere but the library's allocator, no test here could see it leak.
+func TestTheScratchRecordIsCountedAndFreed(t *testing.T) {
+	s := summaryOf(t, 1, spread(10))
+	message := must(s.Bytes())
+	for name, call := range map[string]func() error{
+		"Merge": func() error { return s.Merge(message) },
+		"Drain": func() error { return errorIn(s.Drain()) },
+		"Bytes": func() error { return errorIn(s.Bytes()) },
+	} {
+		before := held()
+		first := peakDuring(func() { expectError(t, withAllocations(1, call), percentiles.ErrAborted) })
+		if first != scratchRecordSize {
+			t.Errorf("%s first allocated %d bytes, but its record has %d", name, first, scratchRecordSize)
+		}
+		expectHeld(t, "after "+name, before)
+	}
+}
+
 func TestACallLeavesNothingBehind(t *testing.T) {
 	times := spread(10)
 	s := summaryOf(t, 1, times)

@@ -10,14 +10,14 @@ import (
 
 // Bytes returns the summary in the form that Merge accepts. Equal summaries give equal bytes.
 func (s *Summary) Bytes() ([]byte, error) {
-	scratch, err := newHeap()
+	scratch, err := newScratch()
 	if err != nil {
 		return nil, err
 	}
-	defer freeHeap(scratch)
+	defer scratch.free()
 
 	var list C.percentiles_U8List
-	err = s.read(func(h *handle) status { return C.percentiles_try_Summary_to_bytes(scratch, h, &list) })
+	err = s.read(func(h *handle) status { return C.percentiles_try_Summary_to_bytes(scratch.heap, h, &list) })
 	if err != nil {
 		return nil, err
 	}
@@ -27,15 +27,15 @@ func (s *Summary) Bytes() ([]byte, error) {
 // Drain returns the summary's Bytes and empties it, to start a new period. It does both in one
 // step, so a batch that's recorded meanwhile is in exactly one of the two periods.
 func (s *Summary) Drain() ([]byte, error) {
-	scratch, err := newHeap()
+	scratch, err := newScratch()
 	if err != nil {
 		return nil, err
 	}
-	defer freeHeap(scratch)
+	defer scratch.free()
 
 	var list C.percentiles_U8List
 	err = s.prepareAndEdit(func(h *handle) error {
-		return attempt(func() status { return C.percentiles_try_Summary_to_bytes(scratch, h, &list) })
+		return attempt(func() status { return C.percentiles_try_Summary_to_bytes(scratch.heap, h, &list) })
 	}, func(h *handle) status {
 		return C.percentiles_try_Summary_clear(nil, h)
 	})
@@ -48,16 +48,16 @@ func (s *Summary) Drain() ([]byte, error) {
 // Merge adds the response times of another summary, which is given as its bytes and was made for
 // the same error. If it refuses them, it adds nothing. Bytes that are merged twice count twice.
 func (s *Summary) Merge(data []byte) error {
-	scratch, err := newHeap()
+	scratch, err := newScratch()
 	if err != nil {
 		return err
 	}
-	defer freeHeap(scratch)
+	defer scratch.free()
 
 	var message *C.percentiles_Message
 	var result C.percentiles_NothingOrProblem
 	err = s.prepareAndEdit(func(*handle) (err error) {
-		message, err = readMessage(scratch, data)
+		message, err = readMessage(scratch.heap, data)
 		return err
 	}, func(h *handle) status {
 		return C.percentiles_try_Summary_merge(nil, h, message, &result)

@@ -1,30 +1,36 @@
 package percentiles
 
-// #include <stdlib.h>
 // #include "lib/percentiles.h"
 import "C"
 
-import (
-	"fmt"
-	"unsafe"
-)
+import "unsafe"
 
 // A heap keeps track of what a call allocates, so that it can all be freed even if the call is
 // aborted. An abort frees everything in the heap, so a summary is never in one: the calls that make
 // and edit it pass nil.
 type heap = C.percentiles_Heap
 
-func newHeap() (*heap, error) {
-	// The library keeps pointers to a heap, so it has to be in C's memory.
-	made := (*heap)(C.calloc(1, C.sizeof_percentiles_Heap))
-	if made == nil {
-		return nil, fmt.Errorf("%w: Memory", ErrAborted)
-	}
-	return made, nil
+// A scratchHeap is a heap that lasts for one call of the package.
+type scratchHeap struct {
+	heap   *heap
+	record C.percentiles_IntList // the memory that heap points to
 }
 
-// freeHeap frees a heap, and every value that was made with it.
-func freeHeap(h *heap) {
-	C.percentiles_free_heap(h)
-	C.free(unsafe.Pointer(h))
+func newScratch() (*scratchHeap, error) {
+	// The library keeps pointers to a heap, so it can't be in Go's memory. It comes from the library
+	// and not from calloc, so that the memory tests see it.
+	var s scratchHeap
+	const words = (C.sizeof_percentiles_Heap + 7) / 8
+	err := attempt(func() status { return C.percentiles_try_zeroed_words(nil, words, &s.record) })
+	if err != nil {
+		return nil, err
+	}
+	s.heap = (*heap)(unsafe.Pointer(s.record.data))
+	return &s, nil
+}
+
+// free frees the heap, and every value that was made with it.
+func (s *scratchHeap) free() {
+	C.percentiles_free_heap(s.heap)
+	C.percentiles_drop_IntList(&s.record)
 }
