@@ -1,6 +1,7 @@
 // Folds response times into small summaries that can be merged across a fleet.
 
 import ./buckets { Precision }
+import ./collector
 import ./memory
 import ./wire { Entry, Packet }
 
@@ -37,6 +38,16 @@ pub type Problem =
   | unknown_format
   // The bytes are a summary that was made for a different error, and has different buckets.
   | different_accuracy
+  // A collector has to keep at least one period.
+  | bad_keep
+  // The period's number is negative, or isn't above every one that was opened before.
+  | bad_period
+  // The roster isn't one or more distinct, nonempty names.
+  | bad_roster
+  // The period, or one in the window, was never opened or has been forgotten.
+  | not_kept
+  // The window's first period is after its last.
+  | backward_window
 
 // A percentile, in nanoseconds. `time` is within the summary's error of the true percentile, which
 // is certain to be from `at_least` to `at_most`.
@@ -74,9 +85,13 @@ export fn Summary.new(error: Percent) -> Summary fails Problem {
   // merge.
   claim if succeeds and result.precision > 0 { error.units * (1 << result.precision) < 100_000_000 }
 
-  if not (min_error <= error <= whole) { fail :bad_error }
-  precision = coarsest_precision(error)
+  precision = precision_for(error)
   Summary { precision, counts: List.filled(buckets.count(precision), 0), total: 0 }
+}
+
+pub fn precision_for(error: Percent) -> Precision fails Problem {
+  if not (min_error <= error <= whole) { fail :bad_error }
+  coarsest_precision(error)
 }
 
 fn coarsest_precision(error: Percent) -> Precision {

@@ -1,0 +1,79 @@
+// Keeps each server's report for the last few periods, and answers questions about a run of them.
+
+import ./buckets { Precision }
+import ./percentiles { Percent, Problem, precision_for }
+import ./periods { Name, Period, Queue, Room, Roster }
+
+must not panic
+
+// As with a Summary, no method that edits one may allocate. periods.stet says how it grows.
+pub type Collector { pub readonly precision: Precision, pub readonly keep: Int, queue: Queue }
+  where keep >= 1
+
+// The periods from `first` to `last`, inclusive.
+pub data Window { first: Int, last: Int }
+
+// A report that hasn't come.
+pub data Owed { period: Int, name: Name }
+
+// Returns a collector for summaries that were made for `error`, which keeps `keep` periods.
+export fn Collector.new(error: Percent, keep: Int) -> Collector fails Problem {
+  claim terminates
+
+  precision = precision_for(error)
+  if keep < 1 { fail :bad_keep }
+  Collector { precision, keep, queue: Queue {} }
+}
+
+// Returns the periods that are kept, in order of number.
+pub fn Collector.periods(self) -> [Period] { @queue.items() }
+
+// Returns the memory that the next `open` needs.
+export fn Collector.room(self) -> Room {
+  claim terminates
+
+  @queue.room()
+}
+
+// Opens a period, and forgets the oldest if that's one too many.
+export fn Collector.open(edit self, number: Int, take roster: Roster, take room: Room)
+    fails Problem {
+  require @queue.can_push(room)
+  claim terminates
+  claim never allocates
+
+  if number < 0 or (@periods().last() is some(newest) and number <= newest.number) {
+    fail :bad_period
+  }
+
+  @queue.push(Period { number, seats: roster.into_seats() }, room)
+  if @periods().size > @keep { @queue.forget_oldest() }
+}
+
+// Returns a period's position among those that are kept.
+fn Collector.find(self, number: Int) -> Size fails Problem {
+  kept = @periods()
+  at = kept.partition_point(period => period.number < number)
+  if at == kept.size or kept[at].number != number { fail :not_kept }
+  at
+}
+
+// Returns a window's periods, if every number in it is kept.
+pub fn Collector.periods_in(self, window: Window) -> [Period] fails Problem {
+  if window.first > window.last { fail :backward_window }
+  from = @find(window.first)
+  to = @find(window.last)
+
+  // The numbers only rise, so none is skipped if there are this many.
+  if to - from != window.last - window.first { fail :not_kept }
+  @periods()[from..to + 1]
+}
+
+// Returns each report that a window is still owed, by period and then name.
+export fn Collector.missing(self, window: Window) -> List<Owed> fails Problem {
+  claim terminates
+
+  @periods_in(window).flat_map(period => {
+    period.seats.map(seat => Owed { period: period.number, name: seat.name })
+  })
+}

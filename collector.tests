@@ -1,0 +1,70 @@
+import ./periods { copy_name }
+
+// Makes the calls that a host does to open a period.
+fn Collector.open_with(edit self, number: Int, names: [Str]) {
+  var roster = Roster(names.size)
+  for at, name in names { roster.set(at, copy_name(name)) }
+  @open(number, roster, @room())
+}
+
+fn span(first: Int, last: Int) -> Window { Window { first, last } }
+
+fn Collector.owed(self, first: Int, last: Int) -> Text {
+  @missing(span(first, last)).map(owed => "{owed.period}{owed.name.utf8_lossy()}").join(" ")
+}
+
+test "a collector needs a valid error, and at least one period" {
+  expect Collector(0.009999, 5) fails :bad_error
+  expect Collector(1, each(0, -1, Int.min_value())) fails :bad_keep
+  expect Collector(1, each(1, Int.max_value())) succeeds
+}
+
+test "what's missing is listed by period and then by the bytes of the name" {
+  var collector = Collector(1, 5)
+  collector.open_with(7, ["c", "a", "b"])
+  collector.open_with(8, ["é", "ab", "a", "Z"])
+  expect collector.owed(7, 8) == "7a 7b 7c 8Z 8a 8ab 8é"
+  expect collector.owed(7, 7) == "7a 7b 7c"
+}
+
+test "a window is refused unless it runs forwards over periods that are kept" {
+  var collector = Collector(1, 3)
+  expect collector.owed(0, 0) fails :not_kept
+  for number in [1, 2, 4, 5] { collector.open_with(number, ["a"]) }
+  expect collector.owed(4, 5) == "4a 5a" and collector.owed(2, 2) == "2a"
+  expect collector.owed(5, 4) fails :backward_window
+  (first, last) = each((1, 2), (2, 4), (5, 6), (0, Int.max_value()), (Int.min_value(), 5))
+  expect collector.owed(first, last) fails :not_kept
+}
+
+test "a period that's refused forgets nothing" {
+  var collector = Collector(1, 1)
+  expect collector.open_with(-1, ["a"]) fails :bad_period
+  collector.open_with(5, ["a"])
+  expect collector.open_with(each(5, 3), ["a"]) fails :bad_period
+  expect collector.open_with(6, []) fails :bad_roster
+  expect collector.open_with(6, ["a", ""]) fails :bad_roster
+  expect collector.open_with(6, ["a", "b", "a"]) fails :bad_roster
+  expect collector.owed(5, 5) == "5a"
+}
+
+test "the first and the last number can be opened" {
+  var collector = Collector(1, 2)
+  collector.open_with(0, ["a"])
+  collector.open_with(Int.max_value(), ["b"])
+  expect collector.owed(0, 0) == "0a"
+  expect collector.owed(Int.max_value(), Int.max_value()) == "9223372036854775807b"
+  expect collector.owed(0, Int.max_value()) fails :not_kept
+}
+
+test "the newest periods are kept, however often their queue moves" {
+  keep = each(1, 2, 7, 1000)
+  var collector = Collector(1, keep)
+  for number in 0..100 {
+    collector.open_with(number, ["s{number}"])
+    oldest = max(number + 1 - keep, 0)
+    expected = List.filled_by(number + 1 - oldest, at => "{oldest + at}s{oldest + at}")
+    expect collector.owed(oldest, number) == expected.join(" ")
+    expect collector.owed(oldest - 1, number) fails :not_kept
+  }
+}
