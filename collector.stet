@@ -3,6 +3,7 @@
 import ./buckets { Precision }
 import ./percentiles { Percent, Problem, precision_for }
 import ./periods { Name, Period, Queue, Room, Roster }
+import ./report { Report }
 
 must not panic
 
@@ -58,6 +59,31 @@ fn Collector.find(self, number: Int) -> Size fails Problem {
   at
 }
 
+// Checks a server's bytes for a period. It returns the report for `file`, or none for a repeat.
+// That takes memory, so it's a separate call, which edits nothing.
+export fn Collector.vet(self, name: [u8], number: Int, data: [u8]) -> Report? fails Problem {
+  claim terminates
+
+  period = @periods()[@find(number)]
+  seat = period.seats[period.find(name)]
+  report = Report.read(data, @precision)
+  first = seat.report else return report
+  if first.bytes != data { fail :conflict }
+  none
+}
+
+// Keeps a report that `vet` returned. A server's first report stands.
+export fn Collector.file(edit self, name: [u8], number: Int, take report: Report) fails Problem {
+  claim terminates
+  claim never allocates
+
+  at = @queue.start + @find(number)
+  place = @queue.slots[at].find(name)
+  if report.precision != @precision { fail :different_accuracy }
+  if @queue.slots[at].seats[place].report is not none { fail :conflict }
+  @queue.slots[at].seats[place].report = report
+}
+
 // Returns a window's periods, if every number in it is kept.
 pub fn Collector.periods_in(self, window: Window) -> [Period] fails Problem {
   if window.first > window.last { fail :backward_window }
@@ -74,6 +100,8 @@ export fn Collector.missing(self, window: Window) -> List<Owed> fails Problem {
   claim terminates
 
   @periods_in(window).flat_map(period => {
-    period.seats.map(seat => Owed { period: period.number, name: seat.name })
+    period.seats.filter_map(seat => {
+      if seat.report is none { Owed { period: period.number, name: seat.name } } else { none }
+    })
   })
 }

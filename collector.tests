@@ -1,4 +1,8 @@
+import ./percentiles { Summary }
 import ./periods { copy_name }
+import ./wire { Entry, Packet }
+
+const ms = 1_000_000
 
 // Makes the calls that a host does to open a period.
 fn Collector.open_with(edit self, number: Int, names: [Str]) {
@@ -67,4 +71,72 @@ test "the newest periods are kept, however often their queue moves" {
     expect collector.owed(oldest, number) == expected.join(" ")
     expect collector.owed(oldest - 1, number) fails :not_kept
   }
+}
+
+// Makes the calls that a host does to hand in a report, and returns whether it was a repeat.
+fn Collector.hand_in(edit self, name: Str, number: Int, data: [u8]) -> ignorable Bool {
+  report = @vet(name, number, data) else return true
+  @file(name, number, report.duplicate())
+  false
+}
+
+fn summary_of(times: [Int], error: Percent = 1) -> Summary {
+  var summary = Summary(error)
+  summary.record(times)
+  summary
+}
+
+fn sent(count: Size, time: Int) -> List<u8> { summary_of(List.filled(count, time)).to_bytes() }
+
+fn damaged(data: [u8]) -> List<u8> {
+  var changed = copy data
+  changed[6] ^= 1
+  changed
+}
+
+// Returns the bytes of a summary at 1% that has these counts of 5 ns.
+fn forged(counts: [Int]) -> List<u8> {
+  wire.encode(Packet { precision: 6, entries: counts.map(count => Entry { bucket: 5, count }) })
+}
+
+test "a report settles just its own server and period, however late it is" {
+  var collector = Collector(1, 5)
+  for number in [7, 8] { collector.open_with(number, ["c", "a", "b"]) }
+  expect not collector.hand_in("b", 8, sent(1, 10 * ms))
+  expect not collector.hand_in("c", 7, sent(0, 0))
+  expect collector.owed(7, 8) == "7a 7b 8a 8c"
+}
+
+test "a report's faults are checked in order, and change nothing" {
+  var collector = Collector(1, 5)
+  collector.open_with(1, ["a", "b"])
+  first = sent(99, 10 * ms)
+  collector.hand_in("a", 1, first)
+  before = collector
+
+  expect collector.hand_in("c", 2, damaged(first)) fails :not_kept
+  expect collector.hand_in(each("", "aa", "c"), 1, damaged(first)) fails :not_on_roster
+  name = each("a", "b")
+  expect collector.hand_in(name, 1, damaged(first)) fails :damaged
+  expect collector.hand_in(name, 1, summary_of([5], 5).to_bytes()) fails :different_accuracy
+  expect collector.hand_in(name, 1, forged([Int.max_value(), 1])) fails :too_many
+  expect collector.hand_in("a", 1, sent(1, 10 * ms)) fails :conflict
+  expect collector.hand_in("a", 1, first)
+  expect collector == before
+}
+
+test "other bytes for the same counts aren't a repeat" {
+  var collector = Collector(1, 5)
+  collector.open_with(1, ["a"])
+  collector.hand_in("a", 1, forged([2]))
+  expect collector.hand_in("a", 1, forged([1, 1])) fails :conflict
+}
+
+test "filing can't replace a report, or add one of another accuracy" {
+  var collector = Collector(1, 5)
+  collector.open_with(1, ["a"])
+  coarse = Report.read(summary_of([5], 100).to_bytes(), 0)
+  expect collector.file("a", 1, coarse) fails :different_accuracy
+  collector.hand_in("a", 1, sent(1, 5))
+  expect collector.file("a", 1, Report.read(sent(2, 5), 6)) fails :conflict
 }

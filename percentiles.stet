@@ -48,6 +48,10 @@ pub type Problem =
   | not_kept
   // The window's first period is after its last.
   | backward_window
+  // The name isn't on the period's roster, or on any of the window's.
+  | not_on_roster
+  // The server was already heard for that period, with different bytes.
+  | conflict
 
 // A percentile, in nanoseconds. `time` is within the summary's error of the true percentile, which
 // is certain to be from `at_least` to `at_most`.
@@ -301,7 +305,7 @@ export fn Summary.merge(edit self, message: Message) fails Problem {
 }
 
 // Returns none if the new total wouldn't fit.
-fn total_after(start: Count, entries: [Entry]) -> Count? {
+pub fn total_after(start: Count, entries: [Entry]) -> Count? {
   claim (result is none) == (start + total_of(entries) > Int.max_value())
   claim if result is some(sum) { sum == start + total_of(entries) }
 

@@ -6,19 +6,27 @@
 
 import sorted
 import ./percentiles { Problem }
+import ./report { Report }
 
 must not panic
 
 // A server's name, which needn't be text.
 pub type Name = List<u8>
 
-// A server's place on one period's roster.
-pub data Seat { name: Name }
+// A server's place on one period's roster, and its report once that has come.
+pub data Seat { name: Name, report: Report? = none }
 
 // Its seats are in order of name.
 pub data Period { number: Number, seats: List<Seat> }
 
 pub type Number = Int where 0 <= it
+
+// Returns a name's position on the roster.
+pub fn Period.find(self, name: [u8]) -> Size fails Problem {
+  at = @seats.partition_point(seat => seat.name[..] < name)
+  if at == @seats.size or @seats[at].name != name { fail :not_on_roster }
+  at
+}
 
 // The names for a period that's about to be opened. Each is empty until it's set.
 pub type Roster { pub readonly seats: List<Seat> }

@@ -1,0 +1,25 @@
+// A server's report, as a collector keeps it.
+
+import ./buckets { Precision }
+import ./percentiles { Message, Problem, total_after }
+
+must not panic
+
+// The bytes of an intact summary. They're read again for each question, since they take a quarter
+// of the memory of their Message, and a repeat can only be recognized by them.
+pub type Report { pub readonly bytes: List<u8>, pub readonly precision: Precision }
+
+// Refuses the bytes that an empty summary of this precision would refuse to merge.
+pub fn Report.read(data: [u8], precision: Precision) -> Report fails Problem {
+  message = Message.read(data)
+  if message.packet.precision != precision { fail :different_accuracy }
+  if total_after(0, message.packet.entries) is none { fail :too_many }
+  Report { bytes: data, precision }
+}
+
+// Copies a report out of the memory that it was read in. That's a single allocation.
+export fn Report.duplicate(self) -> Report {
+  claim terminates
+
+  self
+}
