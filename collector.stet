@@ -1,7 +1,7 @@
 // Keeps each server's report for the last few periods, and answers questions about a run of them.
 
 import ./buckets { Precision }
-import ./percentiles { Percent, Problem, precision_for }
+import ./percentiles { Percent, Problem, Summary, Verdict, precision_for, vet_target }
 import ./periods { Name, Period, Queue, Room, Roster }
 import ./report { Report }
 
@@ -104,4 +104,45 @@ export fn Collector.missing(self, window: Window) -> List<Owed> fails Problem {
       if seat.report is none { Owed { period: period.number, name: seat.name } } else { none }
     })
   })
+}
+
+// Returns the responses that were heard in a window from everyone, even if reports are missing.
+export fn Collector.heard(self, window: Window) -> Summary fails Problem {
+  claim terminates
+
+  added_up(@precision, @periods_in(window), none)
+}
+
+// Returns the responses that were heard in a window from one name on any of its rosters.
+export fn Collector.heard_from(self, window: Window, name: [u8]) -> Summary fails Problem {
+  claim terminates
+
+  kept = @periods_in(window)
+  if not kept.any(period => period.seats.any(seat => seat.name == name)) { fail :not_on_roster }
+  added_up(@precision, kept, name)
+}
+
+// Merges the reports of one name, or of everyone.
+fn added_up(precision: Precision, kept: [Period], only: [u8]?) -> Summary fails Problem {
+  var summary = Summary.empty(precision)
+  for period in kept {
+    for seat in period.seats {
+      if seat.is_for(only) and seat.report is some(report) { summary.merge(report.message()) }
+    }
+  }
+
+  summary
+}
+
+// Judges a target as a summary of the window would, unless a report is missing.
+export fn Collector.check(self, window: Window, percent: Percent, limit: Int) -> Verdict
+    fails Problem {
+  claim terminates
+
+  vet_target(percent, limit)
+  if @periods_in(window).any(period => period.seats.any(seat => seat.report is none)) {
+    return :incomplete
+  }
+
+  @heard(window).check(percent, limit)
 }

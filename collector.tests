@@ -1,4 +1,3 @@
-import ./percentiles { Summary }
 import ./periods { copy_name }
 import ./wire { Entry, Packet }
 
@@ -139,4 +138,72 @@ test "filing can't replace a report, or add one of another accuracy" {
   expect collector.file("a", 1, coarse) fails :different_accuracy
   collector.hand_in("a", 1, sent(1, 5))
   expect collector.file("a", 1, Report.read(sent(2, 5), 6)) fails :conflict
+}
+
+fn Collector.verdict(self, first: Int, last: Int) -> Verdict {
+  @check(span(first, last), 99, 250 * ms)
+}
+
+test "a window is incomplete until its late report comes" {
+  var collector = Collector(1, 5)
+  collector.open_with(7, ["c", "a", "b"])
+  for name in ["a", "b"] { collector.hand_in(name, 7, sent(100, 10 * ms)) }
+  expect collector.verdict(7, 7) == :incomplete
+  heard = collector.heard(span(7, 7))
+  expect heard.count() == 200 and heard.percentile(99).time == 10_027_007
+
+  collector.open_with(8, ["c", "a", "b"])
+  collector.hand_in("c", 7, sent(100, 900 * ms))
+  expect collector.verdict(7, 7) == :missed and collector.verdict(7, 8) == :incomplete
+}
+
+test "a retried report counts once" {
+  var collector = Collector(1, 5)
+  collector.open_with(1, ["a", "b"])
+  collector.hand_in("a", 1, sent(99, 10 * ms))
+  collector.hand_in("b", 1, sent(2, 900 * ms))
+  expect collector.hand_in("a", 1, sent(99, 10 * ms))
+  expect collector.heard(span(1, 1)).count() == 101 and collector.verdict(1, 1) == :missed
+}
+
+test "one name is heard across rosters that change" {
+  var collector = Collector(1, 5)
+  collector.open_with(1, ["a", "b"])
+  collector.open_with(2, ["b", "c"])
+  for (name, number, time) in [("a", 1, 10), ("b", 1, 20), ("b", 2, 30), ("c", 2, 40)] {
+    collector.hand_in(name, number, sent(1, time * ms))
+  }
+
+  expect collector.verdict(1, 2) == :met
+  expect collector.heard(span(1, 2)) == summary_of([10 * ms, 20 * ms, 30 * ms, 40 * ms])
+  expect collector.heard_from(span(1, 2), "b") == summary_of([20 * ms, 30 * ms])
+  expect collector.heard_from(span(1, 2), "c") == summary_of([40 * ms])
+  expect collector.heard_from(span(1, 1), each("c", "")) fails :not_on_roster
+}
+
+test "a bad target is refused before a window is called incomplete, and silence has no verdict" {
+  var collector = Collector(1, 5)
+  collector.open_with(1, ["a"])
+  expect collector.check(span(1, 1), 0, 5) fails :bad_percent
+  expect collector.check(span(1, 1), 100.000001, 5) fails :bad_percent
+  expect collector.check(span(1, 1), 99, -1) fails :negative_limit
+  expect collector.verdict(1, 1) == :incomplete
+  expect collector.heard_from(span(1, 1), "a") == Summary(1)
+  collector.hand_in("a", 1, sent(0, 0))
+  expect collector.verdict(1, 1) fails :empty
+}
+
+test "a window can be added up to the last count, and no further" {
+  var collector = Collector(1, 5)
+  collector.open_with(1, ["a", "b", "c", "d"])
+  collector.hand_in("a", 1, forged([1 << 62]))
+  collector.hand_in("b", 1, forged([(1 << 62) - 1]))
+  expect collector.heard(span(1, 1)).count() == Int.max_value()
+
+  collector.hand_in("c", 1, forged([1]))
+  expect collector.heard(span(1, 1)) fails :too_many
+  expect collector.verdict(1, 1) == :incomplete
+  collector.hand_in("d", 1, forged([]))
+  expect collector.verdict(1, 1) fails :too_many
+  expect collector.heard_from(span(1, 1), "a").count() == 1 << 62
 }

@@ -63,6 +63,8 @@ pub type Verdict =
   | too_close
   | met
   | missed
+  // A report that the window is owed hasn't come. Only a collector says this.
+  | incomplete
 
 // Counts how many response times fell in each bucket. Its size depends only on its accuracy.
 //
@@ -89,7 +91,10 @@ export fn Summary.new(error: Percent) -> Summary fails Problem {
   // merge.
   claim if succeeds and result.precision > 0 { error.units * (1 << result.precision) < 100_000_000 }
 
-  precision = precision_for(error)
+  Summary.empty(precision_for(error))
+}
+
+pub fn Summary.empty(precision: Precision) -> Summary {
   Summary { precision, counts: List.filled(buckets.count(precision), 0), total: 0 }
 }
 
@@ -157,6 +162,14 @@ export fn Summary.count(self) -> Int {
   @total
 }
 
+// Copies a summary out of the memory that it was made in. That's a single allocation.
+export fn Summary.duplicate(self) -> Summary {
+  claim terminates
+  claim identical(result, self)
+
+  self
+}
+
 // Forgets every response time, to start a new period at the same accuracy.
 export fn Summary.clear(edit self) {
   claim terminates
@@ -211,13 +224,12 @@ pub fn Summary.percentile_bucket(self, percent: Percent) -> Size {
 }
 
 // Judges the target that at least `percent` of responses take no longer than `limit` nanoseconds.
-// A target of 0% is refused, since it's met whatever happens, and so can only be a mistake.
 export fn Summary.check(self, percent: Percent, limit: Int) -> Verdict fails Problem {
   claim terminates
   claim succeeds == (0 < percent <= whole and limit >= 0 and @total > 0)
+  claim if succeeds { result != :incomplete }
 
-  if percent <= 0 { fail :bad_percent }
-  if limit < 0 { fail :negative_limit }
+  vet_target(percent, limit)
 
   // The estimated time may be on the wrong side of the limit, so only the bounds can decide.
   estimate = @percentile(percent)
@@ -228,6 +240,13 @@ export fn Summary.check(self, percent: Percent, limit: Int) -> Verdict fails Pro
   } else {
     :too_close
   }
+}
+
+// A target of 0% is refused, since it's met whatever happens, and so can only be a mistake.
+pub fn vet_target(percent: Percent, limit: Int) fails Problem {
+  if percent <= 0 { fail :bad_percent }
+  if limit < 0 { fail :negative_limit }
+  if percent > whole { fail :bad_percent }
 }
 
 // Returns the summary as bytes that `Message.read` accepts. Equal summaries give equal bytes.

@@ -124,6 +124,7 @@ test "a verdict agrees with the times themselves" (samples: Samples, asked: Hund
     :met => expect is_met
     :missed => expect not is_met
     :too_close => expect (limit - truth).abs() <= truth / 50
+    :incomplete => panic("a summary is owed nothing")
   }
 }
 

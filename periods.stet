@@ -16,6 +16,12 @@ pub type Name = List<u8>
 // A server's place on one period's roster, and its report once that has come.
 pub data Seat { name: Name, report: Report? = none }
 
+// Whether the seat is this name's. No name stands for everyone.
+pub fn Seat.is_for(self, only: [u8]?) -> Bool {
+  name = only else return true
+  @name == name
+}
+
 // Its seats are in order of name.
 pub data Period { number: Number, seats: List<Seat> }
 

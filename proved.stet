@@ -265,6 +265,7 @@ pub proof fn a_fleets_verdict_can_be_trusted(
     :met => truth <= limit
     :missed => truth > limit
     :too_close => (limit - truth).abs() * 100_000_000 <= 2 * truth * error.units
+    :incomplete => false
   }
 
   a_fleets_percentile_is_within_the_error(error, servers, percent)

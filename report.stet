@@ -17,6 +17,10 @@ pub fn Report.read(data: [u8], precision: Precision) -> Report fails Problem {
   Report { bytes: data, precision }
 }
 
+pub fn Report.message(self) -> Message {
+  Message.read(@bytes) catch _ { never }
+}
+
 // Copies a report out of the memory that it was read in. That's a single allocation.
 export fn Report.duplicate(self) -> Report {
   claim terminates
