@@ -4,6 +4,7 @@ import ./buckets { Precision }
 import ./percentiles { Percent, Problem, Summary, Verdict, precision_for, vet_target }
 import ./periods { Name, Period, Queue, Room, Roster }
 import ./report { Report }
+import ./tally { Tally }
 
 must not panic
 
@@ -145,4 +146,26 @@ export fn Collector.check(self, window: Window, percent: Percent, limit: Int) ->
   }
 
   @heard(window).check(percent, limit)
+}
+
+// Counts the responses over a limit for each name on any of a window's rosters, slowest first.
+export fn Collector.slowest(self, window: Window, limit: Int) -> List<Tally> fails Problem {
+  claim terminates
+
+  if limit < 0 { fail :negative_limit }
+  var tallies = tallies_by_name(@periods_in(window), limit).values()
+  tallies.sort_with((a, b) => a.is_slower_than(b))
+  tallies
+}
+
+fn tallies_by_name(kept: [Period], limit: Int) -> Map<Name, Tally> fails Problem {
+  var tallies = Map<Name, Tally>()
+  for period in kept {
+    for seat in period.seats {
+      edit tally = tallies.get_or_insert(seat.name, Tally { name: seat.name })
+      if seat.report is some(report) { tally.add(report.message().packet, limit) }
+    }
+  }
+
+  tallies
 }

@@ -207,3 +207,35 @@ test "a window can be added up to the last count, and no further" {
   expect collector.verdict(1, 1) fails :too_many
   expect collector.heard_from(span(1, 1), "a").count() == 1 << 62
 }
+
+fn Collector.ranking(self, window: Window, limit: Int) -> Text {
+  @slowest(window, limit)
+    .map(it => "{it.name.utf8_lossy()} {it.heard} {it.surely_over} {it.possibly_over}")
+    .join(", ")
+}
+
+test "the slowest servers come first, and the counts change at the edges of a bucket" {
+  var collector = Collector(1, 5)
+  collector.open_with(1, ["a", "b", "c", "d", "e"])
+  collector.hand_in("a", 1, sent(100, 10 * ms))
+  collector.hand_in("b", 1, sent(3, 900 * ms))
+  collector.hand_in("c", 1, summary_of([900 * ms, 900 * ms, 900 * ms, 250 * ms]).to_bytes())
+  collector.hand_in("d", 1, sent(5, 251 * ms))
+
+  // The bucket of 250 ms is from 249,561,088 to 251,658,239 ns.
+  window = span(1, 1)
+  inside = each(249_561_088, 250 * ms, 251_658_238)
+  expect collector.ranking(window, 249_561_087) == "d 5 5 5, c 4 4 4, b 3 3 3, a 100 0 0, e 0 0 0"
+  expect collector.ranking(window, inside) == "c 4 3 4, b 3 3 3, d 5 0 5, a 100 0 0, e 0 0 0"
+  expect collector.ranking(window, 251_658_239) == "b 3 3 3, c 4 3 3, a 100 0 0, d 5 0 0, e 0 0 0"
+  expect collector.ranking(window, -1) fails :negative_limit
+}
+
+test "who is slow is only too many if one server's responses are" {
+  var collector = Collector(1, 5)
+  for number in [1, 2] { collector.open_with(number, ["a", "b"]) }
+  for name in ["a", "b"] { collector.hand_in(name, 1, forged([1 << 62])) }
+  expect collector.slowest(span(1, 2), 0).map(tally => tally.surely_over) == [1 << 62, 1 << 62]
+  collector.hand_in("b", 2, forged([1 << 62]))
+  expect collector.slowest(span(1, 2), 5) fails :too_many
+}

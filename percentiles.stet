@@ -16,7 +16,7 @@ const whole: Percent = 100
 // The finest relative error that a summary can be asked for. It needs buckets.max_precision.
 const min_error: Percent = 0.01
 
-type Count = Int where 0 <= it
+pub type Count = Int where 0 <= it
 
 // Why a call was refused. A call that's refused changes nothing.
 pub type Problem =
@@ -30,7 +30,7 @@ pub type Problem =
   | bad_percent
   // There are no response times to answer from.
   | empty
-  // The target's limit is below zero.
+  // The limit is below zero.
   | negative_limit
   // The bytes aren't an intact summary.
   | damaged
