@@ -24,80 +24,85 @@ type (
 // A Summary counts response times in logarithmic buckets. Make one with New. Any number of
 // goroutines may use it at once. A copy of a Summary is another name for the same one.
 type Summary struct {
-	*owner // This is nil if New didn't make the summary, which then counts as closed.
-}
-
-// An owner holds a summary's memory. Callers can't reach one to copy it, so that memory always has
-// one lock, and is only freed once nothing can use it.
-type owner struct {
-	lock    sync.RWMutex
-	handle  *handle // This is nil once the summary is closed.
-	cleanup runtime.Cleanup
+	*owner[handle] // This is nil if the package didn't make the summary, which then counts as closed.
 }
 
 func own(made handle) *Summary {
-	o := &owner{handle: &made}
-	o.cleanup = runtime.AddCleanup(o, drop, o.handle)
-	return &Summary{o}
+	return &Summary{newOwner(made, func(h *handle) { C.percentiles_drop_Summary(h) })}
 }
-
-func drop(h *handle) { C.percentiles_drop_Summary(h) }
 
 // Close frees the summary's memory without waiting for the garbage collector. Later calls return
 // ErrClosed, and closing it again does nothing.
-func (s *Summary) Close() {
-	if s.owner == nil {
+func (s *Summary) Close() { s.close() }
+
+// An owner holds the memory of one of the library's values. Callers can't reach one to copy it, so
+// that memory always has one lock, and is only freed once nothing can use it.
+type owner[H any] struct {
+	lock    sync.RWMutex
+	handle  *H // This is nil once the value is closed.
+	drop    func(*H)
+	cleanup runtime.Cleanup
+}
+
+func newOwner[H any](made H, drop func(*H)) *owner[H] {
+	o := &owner[H]{handle: &made, drop: drop}
+	o.cleanup = runtime.AddCleanup(o, drop, o.handle)
+	return o
+}
+
+func (o *owner[H]) close() {
+	if o == nil {
 		return
 	}
-	s.lock.Lock()
-	defer s.lock.Unlock()
-	if s.handle != nil {
-		drop(s.release())
+	o.lock.Lock()
+	defer o.lock.Unlock()
+	if o.handle != nil {
+		o.drop(o.release())
 	}
 }
 
-func (o *owner) release() *handle {
+func (o *owner[H]) release() *H {
 	h := o.handle
 	o.handle = nil
 	o.cleanup.Stop()
 	return h
 }
 
-// read makes a call that leaves the summary as it is.
-func (s *Summary) read(call func(*handle) status) error {
-	if s.owner == nil {
+// read makes a call that leaves the value as it is.
+func (o *owner[H]) read(call func(*H) status) error {
+	if o == nil {
 		return ErrClosed
 	}
-	s.lock.RLock()
-	defer s.lock.RUnlock()
-	if s.handle == nil {
+	o.lock.RLock()
+	defer o.lock.RUnlock()
+	if o.handle == nil {
 		return ErrClosed
 	}
-	return attempt(func() status { return call(s.handle) })
+	return attempt(func() status { return call(o.handle) })
 }
 
-// edit makes a call that changes the summary. That call mustn't need memory.
-func (s *Summary) edit(call func(*handle) status) error {
-	return s.prepareAndEdit(func(*handle) error { return nil }, call)
+// edit makes a call that changes the value. That call mustn't need memory.
+func (o *owner[H]) edit(call func(*H) status) error {
+	return o.prepareAndEdit(func(*H) error { return nil }, call)
 }
 
 // prepareAndEdit is like edit, but first does some work that may need memory, in the same step.
-// That work only reads the summary, so if it fails, the summary is as it was.
-func (s *Summary) prepareAndEdit(prepare func(*handle) error, call func(*handle) status) error {
-	if s.owner == nil {
+// That work only reads the value, so if it fails, the value is as it was.
+func (o *owner[H]) prepareAndEdit(prepare func(*H) error, call func(*H) status) error {
+	if o == nil {
 		return ErrClosed
 	}
-	s.lock.Lock()
-	defer s.lock.Unlock()
-	if s.handle == nil {
+	o.lock.Lock()
+	defer o.lock.Unlock()
+	if o.handle == nil {
 		return ErrClosed
 	}
-	if err := prepare(s.handle); err != nil {
+	if err := prepare(o.handle); err != nil {
 		return err
 	}
-	err := attempt(func() status { return call(s.handle) })
+	err := attempt(func() status { return call(o.handle) })
 	if err != nil {
-		s.release() // What an aborted call was changing mustn't be used again, or even freed.
+		o.release() // What an aborted call was changing mustn't be used again, or even freed.
 	}
 	return err
 }
