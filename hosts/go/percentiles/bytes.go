@@ -1,11 +1,20 @@
 package percentiles
 
 // #include "lib/percentiles.h"
+// #undef percentiles_Bytes
+// #undef percentiles_U8List
 import "C"
 
 import (
 	"bytes"
 	"unsafe"
+)
+
+// The header also defines these two names as macros, and cgo then finds them inconsistent with a
+// file that only reaches them through a function. So they're undefined above, and only named here.
+type (
+	byteList  = C.percentiles_U8List
+	byteSlice = C.percentiles_Bytes
 )
 
 // Bytes returns the summary in the form that Merge accepts. Equal summaries give equal bytes.
@@ -70,9 +79,8 @@ func (s *Summary) Merge(data []byte) error {
 
 // readMessage returns a message that lasts until its heap is freed.
 func readMessage(scratch *heap, data []byte) (*C.percentiles_Message, error) {
-	input := C.percentiles_Bytes{data: (*C.uint8_t)(unsafe.SliceData(data)), size: C.size_t(len(data))}
 	var result C.percentiles_MessageOrProblem
-	err := attempt(func() status { return C.percentiles_try_Message_read(scratch, input, &result) })
+	err := attempt(func() status { return C.percentiles_try_Message_read(scratch, bytesOf(data), &result) })
 	if err != nil {
 		return nil, err
 	}
@@ -80,6 +88,11 @@ func readMessage(scratch *heap, data []byte) (*C.percentiles_Message, error) {
 		return nil, errorOf(C.percentiles_Problem(result.anon0[0]))
 	}
 	return (*C.percentiles_Message)(unsafe.Pointer(&result.anon0)), nil
+}
+
+// bytesOf lends a slice to the library for one call.
+func bytesOf(data []byte) C.percentiles_Bytes {
+	return C.percentiles_Bytes{data: (*C.uint8_t)(unsafe.SliceData(data)), size: C.size_t(len(data))}
 }
 
 // copyOf copies a list from the library's memory to Go's.

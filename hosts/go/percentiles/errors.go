@@ -19,7 +19,15 @@ var (
 	ErrDamaged           = errors.New("percentiles: the bytes aren't an intact summary")
 	ErrUnknownFormat     = errors.New("percentiles: the bytes are in a format that this build doesn't know")
 	ErrDifferentAccuracy = errors.New("percentiles: the summaries were made for different errors")
-	ErrClosed            = errors.New("percentiles: the summary is closed")
+	ErrClosed            = errors.New("percentiles: the summary or collector is closed")
+
+	ErrBadKeep        = errors.New("percentiles: a collector must keep at least one period")
+	ErrBadPeriod      = errors.New("percentiles: a period's number must be 0 or more, and above any opened before")
+	ErrBadRoster      = errors.New("percentiles: a roster must have one or more distinct, nonempty names")
+	ErrNotKept        = errors.New("percentiles: the period was never opened, or has been forgotten")
+	ErrBackwardWindow = errors.New("percentiles: the window runs backwards")
+	ErrNotOnRoster    = errors.New("percentiles: the name isn't on the roster")
+	ErrConflict       = errors.New("percentiles: the server already sent a different report for the period")
 )
 
 // ErrAborted means that memory ran out. The call has changed nothing, and may be made again.
@@ -45,6 +53,20 @@ func errorOf(problem C.percentiles_Problem) error {
 		return ErrUnknownFormat
 	case C.percentiles_Problem_different_accuracy:
 		return ErrDifferentAccuracy
+	case C.percentiles_Problem_bad_keep:
+		return ErrBadKeep
+	case C.percentiles_Problem_bad_period:
+		return ErrBadPeriod
+	case C.percentiles_Problem_bad_roster:
+		return ErrBadRoster
+	case C.percentiles_Problem_not_kept:
+		return ErrNotKept
+	case C.percentiles_Problem_backward_window:
+		return ErrBackwardWindow
+	case C.percentiles_Problem_not_on_roster:
+		return ErrNotOnRoster
+	case C.percentiles_Problem_conflict:
+		return ErrConflict
 	}
 	panic(fmt.Sprintf("percentiles: the library's problem %d has no Go error", problem))
 }

@@ -6,8 +6,8 @@ import "C"
 import "unsafe"
 
 // A heap keeps track of what a call allocates, so that it can all be freed even if the call is
-// aborted. An abort frees everything in the heap, so a summary is never in one: the calls that make
-// and edit it pass nil.
+// aborted. An abort frees everything in the heap, so a summary or collector that the daemon holds
+// is never in one: the calls that make and edit it pass nil.
 type heap = C.percentiles_Heap
 
 // A scratchHeap is a heap that lasts for one call of the package.

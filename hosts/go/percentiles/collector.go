@@ -1,0 +1,146 @@
+package percentiles
+
+// #include "lib/percentiles.h"
+import "C"
+
+import (
+	"errors"
+	"unsafe"
+)
+
+type collectorHandle = C.percentiles_Collector
+
+// A Collector keeps each server's report for the last few periods. Make one with NewCollector. Any
+// number of goroutines may use it at once. A copy of a Collector is another name for the same one.
+type Collector struct {
+	*owner[collectorHandle] // This is nil if NewCollector didn't make it, so it counts as closed.
+}
+
+// NewCollector returns a collector for summaries that were made for errorPercent. It keeps the
+// newest periods, up to keep of them, which has to be at least 1.
+func NewCollector(errorPercent float64, keep int) (*Collector, error) {
+	allowed, ok := decimalOf(errorPercent)
+	if !ok {
+		return nil, ErrBadError
+	}
+	var result C.percentiles_CollectorOrProblem
+	err := attempt(func() status { return C.percentiles_try_Collector_new(nil, allowed, C.int64_t(keep), &result) })
+	if err != nil {
+		return nil, err
+	}
+	if result.kind != C.percentiles_CollectorOrProblem_ok {
+		return nil, errorOf(C.percentiles_Problem(result.anon0[0]))
+	}
+	made := *(*collectorHandle)(unsafe.Pointer(&result.anon0))
+	return &Collector{newOwner(made, func(h *collectorHandle) { C.percentiles_drop_Collector(h) })}, nil
+}
+
+// Close frees the collector's memory without waiting for the garbage collector. Later calls return
+// ErrClosed, and closing it again does nothing. Summaries that it returned stay open.
+func (c *Collector) Close() { c.close() }
+
+// Open starts a period, whose number can't be negative and has to be above any opened before. The
+// roster has the distinct, nonempty names of the servers that owe a report for it, and needs at
+// least one. Opening one period too many forgets the oldest.
+func (c *Collector) Open(period int64, roster []string) error {
+	var seats C.percentiles_Roster
+	var room C.percentiles_Room
+	var result C.percentiles_NothingOrProblem
+	err := c.prepareAndEdit(func(h *collectorHandle) error {
+		if err := makeRoster(roster, &seats); err != nil {
+			return err
+		}
+		err := attempt(func() status { return C.percentiles_try_Collector_room(nil, h, &room) })
+		if err != nil {
+			C.percentiles_drop_Roster(&seats)
+		}
+		return err
+	}, func(h *collectorHandle) status {
+		// This takes the roster and the room, even if it refuses the period.
+		return C.percentiles_try_Collector_open(nil, h, C.int64_t(period),
+			C.percentiles_RosterTaken{value: &seats}, C.percentiles_RoomTaken{value: &room}, &result)
+	})
+	if err == nil && result.kind != C.percentiles_NothingOrProblem_ok {
+		return errorOf(C.percentiles_Problem(result.anon0[0]))
+	}
+	return err
+}
+
+// makeRoster builds a roster outside any heap, where an aborted call would leak what it had
+// allocated. So each call allocates only once.
+func makeRoster(names []string, roster *C.percentiles_Roster) error {
+	err := attempt(func() status { return C.percentiles_try_Roster_new(nil, C.int64_t(len(names)), roster) })
+	if err != nil {
+		return err
+	}
+	for at, name := range names {
+		var copied byteList
+		err := attempt(func() status { return C.percentiles_try_copy_name(nil, nameOf(name), &copied) })
+		if err != nil {
+			C.percentiles_drop_Roster(roster)
+			return err
+		}
+		err = attempt(func() status { return C.percentiles_try_Roster_set(nil, roster, C.int64_t(at), copied) })
+		if err != nil {
+			return err // This needs no memory, so only a fault in the library could abort it.
+		}
+	}
+	return nil
+}
+
+// errRepeat stops Report before it edits anything.
+var errRepeat = errors.New("repeat")
+
+// Report hands in a server's summary for a period, as its bytes. Reports may come late and in any
+// order. The same bytes again are a repeat, which succeeds and changes nothing.
+//
+// It refuses these, in this order: a period that isn't kept (ErrNotKept), a name that's not on its
+// roster (ErrNotOnRoster), bytes that an empty summary's Merge would refuse, and different bytes
+// from a server that was already heard for the period (ErrConflict).
+func (c *Collector) Report(name string, period int64, data []byte) (isRepeat bool, err error) {
+	var report C.percentiles_Report
+	var result C.percentiles_NothingOrProblem
+	err = c.prepareAndEdit(func(h *collectorHandle) error {
+		return makeReport(h, name, period, data, &report)
+	}, func(h *collectorHandle) status {
+		return C.percentiles_try_Collector_file(nil, h, nameOf(name), C.int64_t(period),
+			C.percentiles_ReportTaken{value: &report}, &result)
+	})
+	if err == errRepeat {
+		return true, nil
+	}
+	if err == nil && result.kind != C.percentiles_NothingOrProblem_ok {
+		return false, errorOf(C.percentiles_Problem(result.anon0[0]))
+	}
+	return false, err
+}
+
+// makeReport checks a server's bytes in a scratch heap, and copies the report out of it.
+func makeReport(h *collectorHandle, name string, period int64, data []byte, report *C.percentiles_Report) error {
+	scratch, err := newScratch()
+	if err != nil {
+		return err
+	}
+	defer scratch.free()
+
+	var result C.percentiles_ReportOrNoneOrProblem
+	err = attempt(func() status {
+		return C.percentiles_try_Collector_vet(scratch.heap, h, nameOf(name), C.int64_t(period), bytesOf(data), &result)
+	})
+	if err != nil {
+		return err
+	}
+	if result.kind != C.percentiles_ReportOrNoneOrProblem_ok {
+		return errorOf(C.percentiles_Problem(result.anon0[0]))
+	}
+	vetted := (*C.percentiles_ReportOrNone)(unsafe.Pointer(&result.anon0))
+	if !vetted.is_some {
+		return errRepeat
+	}
+	return attempt(func() status { return C.percentiles_try_Report_duplicate(nil, &vetted.value, report) })
+}
+
+// nameOf lends a string's bytes to the library, which only reads them.
+func nameOf(name string) byteSlice {
+	return bytesOf(unsafe.Slice(unsafe.StringData(name), len(name)))
+}
