@@ -33,6 +33,9 @@ const (
 	TooClose Verdict = C.percentiles_Verdict_too_close // The buckets prove neither.
 	Met      Verdict = C.percentiles_Verdict_met
 	Missed   Verdict = C.percentiles_Verdict_missed
+
+	// Incomplete means that a report which a Window is owed hasn't come. A Summary never says it.
+	Incomplete Verdict = C.percentiles_Verdict_incomplete
 )
 
 func (v Verdict) String() string {
@@ -43,6 +46,8 @@ func (v Verdict) String() string {
 		return "met"
 	case Missed:
 		return "missed"
+	case Incomplete:
+		return "incomplete"
 	}
 	return fmt.Sprintf("Verdict(%d)", int(v))
 }

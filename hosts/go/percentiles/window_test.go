@@ -1,0 +1,213 @@
+package percentiles
+
+import (
+	"math"
+	"slices"
+	"testing"
+	"time"
+)
+
+var usualTarget = Target{Percent: 99, Limit: 250 * ms}
+
+func expectJudged(t *testing.T, c *Collector, window Window, want Verdict) {
+	t.Helper()
+	if got, err := c.Check(window, usualTarget); got != want || err != nil {
+		t.Errorf("%v was %v, with the error %v, want %v", window, got, err, want)
+	}
+}
+
+func expectCount(t *testing.T, s *Summary, want int64) {
+	t.Helper()
+	t.Cleanup(s.Close)
+	if got := must(s.Count()); got != want {
+		t.Errorf("%d responses were heard, want %d", got, want)
+	}
+}
+
+func expectSlowest(t *testing.T, c *Collector, window Window, limit time.Duration, want ...Tally) {
+	t.Helper()
+	if got := must(c.Slowest(window, limit)); !slices.Equal(got, want) {
+		t.Errorf("against %v, the slowest were %v, want %v", limit, got, want)
+	}
+}
+
+// errorsAbout asks every question about a window.
+func errorsAbout(c *Collector, window Window) []error {
+	return []error{
+		errorIn(c.Missing(window)),
+		errorIn(c.Heard(window)),
+		errorIn(c.HeardFrom(window, "a")),
+		errorIn(c.Check(window, usualTarget)),
+		errorIn(c.Slowest(window, 0)),
+	}
+}
+
+func TestALateReportCompletesItsWindow(t *testing.T) {
+	c := collectorOf(t, 7, "c", "a", "b")
+	expectAccepted(t, c, "a", 7, sent(t, 100, 10*ms))
+	expectAccepted(t, c, "b", 7, sent(t, 100, 10*ms))
+	expectJudged(t, c, Window{7, 7}, Incomplete)
+	expectMissing(t, c, Window{7, 7}, Owed{7, "c"})
+	earlier := must(c.Heard(Window{7, 7}))
+	expectCount(t, earlier, 200)
+	if got := must(earlier.Percentile(99)).Time; got != 10_027_007 {
+		t.Errorf("the percentile was %d", got)
+	}
+
+	expectError(t, c.Open(8, []string{"c", "a", "b"}), nil)
+	expectAccepted(t, c, "c", 7, sent(t, 100, 900*ms))
+	expectJudged(t, c, Window{7, 7}, Missed)
+	expectMissing(t, c, Window{7, 7})
+	expectJudged(t, c, Window{7, 8}, Incomplete)
+	expectMissing(t, c, Window{7, 8}, Owed{8, "a"}, Owed{8, "b"}, Owed{8, "c"})
+
+	c.Close()
+	expectCount(t, earlier, 200)
+}
+
+func TestARetriedReportCountsOnce(t *testing.T) {
+	c := collectorOf(t, 1, "a", "b")
+	expectAccepted(t, c, "a", 1, sent(t, 99, 10*ms))
+	expectAccepted(t, c, "b", 1, sent(t, 2, 900*ms))
+	if !must(c.Report("a", 1, sent(t, 99, 10*ms))) {
+		t.Error("the same bytes weren't a repeat")
+	}
+	expectCount(t, must(c.Heard(Window{1, 1})), 101)
+	expectJudged(t, c, Window{1, 1}, Missed)
+	expectError(t, errorIn(c.Report("a", 1, sent(t, 1, 10*ms))), ErrConflict)
+	expectCount(t, must(c.Heard(Window{1, 1})), 101)
+}
+
+func TestOnlyTheNewestPeriodsAreKept(t *testing.T) {
+	c, one := must(NewCollector(1, 3)), sent(t, 1, 10*ms)
+	defer c.Close()
+	for _, period := range []int64{1, 2, 4, 5} {
+		expectError(t, c.Open(period, []string{"a"}), nil)
+		expectAccepted(t, c, "a", period, one)
+	}
+	expectCount(t, must(c.Heard(Window{4, 5})), 2)
+	expectJudged(t, c, Window{4, 5}, Met)
+	expectCount(t, must(c.Heard(Window{2, 2})), 1)
+
+	for window, want := range map[Window]error{
+		{1, 2}: ErrNotKept, {2, 4}: ErrNotKept, {5, 6}: ErrNotKept, {0, math.MaxInt64}: ErrNotKept,
+		{5, 4}: ErrBackwardWindow,
+	} {
+		for _, err := range errorsAbout(c, window) {
+			expectError(t, err, want)
+		}
+	}
+	for _, period := range []int64{1, 3, 6} {
+		expectError(t, errorIn(c.Report("a", period, one)), ErrNotKept)
+	}
+	expectError(t, c.Open(5, []string{"a"}), ErrBadPeriod)
+	expectError(t, c.Open(3, []string{"a"}), ErrBadPeriod)
+	for _, roster := range [][]string{nil, {""}, {"a", ""}, {"a", "a"}} {
+		expectError(t, c.Open(6, roster), ErrBadRoster)
+	}
+	expectCount(t, must(c.Heard(Window{2, 2})), 1)
+}
+
+func TestTheRosterMayChange(t *testing.T) {
+	c := collectorOf(t, 1, "a", "b")
+	expectError(t, c.Open(2, []string{"b", "c"}), nil)
+	expectAccepted(t, c, "a", 1, sent(t, 1, 10*ms))
+	expectAccepted(t, c, "b", 1, sent(t, 1, 20*ms))
+	expectAccepted(t, c, "b", 2, sent(t, 1, 30*ms))
+	expectAccepted(t, c, "c", 2, sent(t, 1, 40*ms))
+	expectError(t, errorIn(c.Report("c", 1, sent(t, 1, 40*ms))), ErrNotOnRoster)
+
+	expectJudged(t, c, Window{1, 2}, Met)
+	expectSame(t, must(c.Heard(Window{1, 2})), summaryOf(t, 1, 10*ms, 20*ms, 30*ms, 40*ms))
+	expectSame(t, must(c.HeardFrom(Window{1, 2}, "b")), summaryOf(t, 1, 20*ms, 30*ms))
+	expectError(t, errorIn(c.HeardFrom(Window{1, 1}, "c")), ErrNotOnRoster)
+	expectError(t, errorIn(c.HeardFrom(Window{1, 2}, "")), ErrNotOnRoster)
+}
+
+func TestWhoIsSlow(t *testing.T) {
+	c := collectorOf(t, 1, "a", "b", "c", "d", "e")
+	expectAccepted(t, c, "a", 1, sent(t, 100, 10*ms))
+	expectAccepted(t, c, "b", 1, sent(t, 3, 900*ms))
+	expectAccepted(t, c, "c", 1, must(summaryOf(t, 1, 900*ms, 900*ms, 900*ms, 250*ms).Bytes()))
+	expectAccepted(t, c, "d", 1, sent(t, 5, 251*ms))
+
+	for _, limit := range []time.Duration{250 * ms, 251_658_238} {
+		expectSlowest(t, c, Window{1, 1}, limit,
+			Tally{"c", 4, 3, 4}, Tally{"b", 3, 3, 3}, Tally{"d", 5, 0, 5}, Tally{"a", 100, 0, 0}, Tally{"e", 0, 0, 0})
+	}
+	expectSlowest(t, c, Window{1, 1}, 251_658_239,
+		Tally{"b", 3, 3, 3}, Tally{"c", 4, 3, 3}, Tally{"a", 100, 0, 0}, Tally{"d", 5, 0, 0}, Tally{"e", 0, 0, 0})
+	expectError(t, errorIn(c.Slowest(Window{1, 1}, -1)), ErrNegativeLimit)
+}
+
+func TestSilenceAndDamageInAWindow(t *testing.T) {
+	c, window := collectorOf(t, 1, "a", "b"), Window{1, 1}
+	expectAccepted(t, c, "a", 1, sent(t, 0, 0))
+	damaged := sent(t, 1, 10*ms)
+	damaged[10] ^= 1
+	expectError(t, errorIn(c.Report("b", 1, damaged)), ErrDamaged)
+	expectError(t, errorIn(c.Report("b", 1, must(summaryOf(t, 5, 10*ms).Bytes()))), ErrDifferentAccuracy)
+	expectMissing(t, c, window, Owed{1, "b"})
+	expectJudged(t, c, window, Incomplete)
+	for _, bad := range []float64{0, 100.000001, math.NaN()} {
+		expectError(t, errorIn(c.Check(window, Target{Percent: bad, Limit: 250 * ms})), ErrBadPercent)
+	}
+	expectError(t, errorIn(c.Check(window, Target{Percent: 99, Limit: -1})), ErrNegativeLimit)
+	expectError(t, errorIn(c.Report("a", 1, damaged)), ErrDamaged)
+
+	expectAccepted(t, c, "b", 1, sent(t, 0, 0))
+	expectMissing(t, c, window)
+	verdict, err := c.Check(window, usualTarget)
+	expectError(t, err, ErrEmpty)
+	if verdict != TooClose {
+		t.Errorf("the target was %v", verdict)
+	}
+}
+
+func TestAWindowWithTooManyResponses(t *testing.T) {
+	c, window := collectorOf(t, 1, "a", "b"), Window{1, 1}
+	half := must(repeated(t, 10*ms, 1<<62).Bytes())
+	expectAccepted(t, c, "a", 1, half)
+	expectAccepted(t, c, "b", 1, half)
+	expectMissing(t, c, window)
+	expectError(t, errorIn(c.Check(window, usualTarget)), ErrTooMany)
+	expectError(t, errorIn(c.Heard(window)), ErrTooMany)
+	expectCount(t, must(c.HeardFrom(window, "a")), 1<<62)
+	expectSlowest(t, c, window, 0, Tally{"a", 1 << 62, 1 << 62, 1 << 62}, Tally{"b", 1 << 62, 1 << 62, 1 << 62})
+}
+
+func TestAWindowsTargetIsPassedOnExactly(t *testing.T) {
+	c := collectorOf(t, 1, "a")
+	expectAccepted(t, c, "a", 1, must(summaryOf(t, 1, 1003, 5000).Bytes())) // The first is in 1000 to 1007.
+	for target, want := range map[Target]Verdict{
+		{50, 999}: Missed, {50, 1000}: TooClose, {50, 1006}: TooClose, {50, 1007}: Met, {50.000001, 1007}: Missed,
+	} {
+		if got := must(c.Check(Window{1, 1}, target)); got != want {
+			t.Errorf("%v was %v, want %v", target, got, want)
+		}
+	}
+}
+
+func TestChangingWhatWasHeardLeavesTheCollectorAlone(t *testing.T) {
+	c := collectorOf(t, 1, "a")
+	expectAccepted(t, c, "a", 1, sent(t, 1, ms))
+	heard := must(c.Heard(Window{1, 1}))
+	expectError(t, heard.Record([]time.Duration{time.Hour}), nil)
+	expectCount(t, heard, 2)
+	heard.Close()
+	expectCount(t, must(c.Heard(Window{1, 1})), 1)
+}
+
+func TestAClosedCollectorRefusesCalls(t *testing.T) {
+	original := collectorOf(t, 1, "a")
+	copied := *original
+	original.Close()
+	for _, c := range []*Collector{original, &copied, {}} {
+		expectError(t, c.Open(2, []string{"a"}), ErrClosed)
+		expectError(t, errorIn(c.Report("a", 1, sent(t, 1, ms))), ErrClosed)
+		for _, err := range errorsAbout(c, Window{1, 1}) {
+			expectError(t, err, ErrClosed)
+		}
+		c.Close()
+	}
+}
