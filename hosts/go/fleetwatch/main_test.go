@@ -5,20 +5,30 @@ func Example() {
 	// Output:
 	// Target: 99% of responses within 250ms
 	//
-	// a calm fleet
+	// minute 1: a calm fleet, and a retry
+	//   web00's report came again, and counts once
 	//   met: p99 is 160.4ms (159.4ms to 161.5ms)
 	//
-	// load creeps up
+	// minute 2: load creeps up
 	//   too close to call: p99 is 250.6ms (249.6ms to 251.7ms)
 	//
-	// two slow servers
+	// minute 3: two slow servers, one of them late
+	//   PAGE: incomplete, with no report from web00 in minute 3
+	//
+	// minute 3 again: web00's report came late
 	//   missed: p99 is 666.9ms (662.7ms to 671.1ms)
 	//   PAGE: the fleet is too slow
+	//     web00: 19593 to 19702 of 25000 responses took over 250ms
+	//     web01: 19469 to 19557 of 25000 responses took over 250ms
+	//     web11: 46 to 48 of 25000 responses took over 250ms
 	//
-	// a bad link
-	//   left out server 0: percentiles: the bytes aren't an intact summary
-	//   PAGE: can't judge the fleet from 39 of 40 servers
+	// minute 4: a bad link
+	//   refused web00's report: percentiles: the bytes aren't an intact summary
+	//   PAGE: incomplete, with no report from web00 in minute 4
 	//
-	// no traffic
+	// minute 5: no traffic
 	//   PAGE: no server reported a response
+	//
+	// the last 5 minutes
+	//   PAGE: incomplete, with no report from web00 in minute 4
 }

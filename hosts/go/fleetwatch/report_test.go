@@ -1,6 +1,7 @@
 package main
 
 import (
+	"fmt"
 	"math/rand/v2"
 	"slices"
 	"strings"
@@ -27,9 +28,29 @@ func sent(t *testing.T, count int, each time.Duration) []byte {
 	return message
 }
 
+// reportOf judges a minute in which each server sent one of the messages, or nothing if that's nil.
+// The first server always sends its message twice.
 func reportOf(t *testing.T, messages [][]byte) string {
+	collector, err := percentiles.NewCollector(errorPercent, 1)
+	if err != nil {
+		t.Fatal(err)
+	}
+	defer collector.Close()
+	var roster []string
+	for i := range messages {
+		roster = append(roster, fmt.Sprint("s", i))
+	}
+	if err := collector.Open(1, roster); err != nil {
+		t.Fatal(err)
+	}
+
 	var out strings.Builder
-	if err := report(&out, messages); err != nil {
+	for i, data := range slices.Concat(messages, messages[:1]) {
+		if data != nil {
+			receive(&out, collector, message{roster[i%len(roster)], 1, data})
+		}
+	}
+	if err := judge(&out, collector, percentiles.Window{First: 1, Last: 1}); err != nil {
 		t.Fatal(err)
 	}
 	return out.String()
@@ -42,6 +63,13 @@ func TestAServerThatIsSlowAndGarbledDoesNotHideAnOutage(t *testing.T) {
 
 	if got := reportOf(t, messages); strings.Contains(got, "  met") || !strings.Contains(got, "PAGE") {
 		t.Errorf("the target was missed, but the report is:\n%s", got)
+	}
+}
+
+func TestAPageNamesEveryMissingServer(t *testing.T) {
+	got := reportOf(t, [][]byte{nil, sent(t, 1, time.Minute), nil})
+	if want := "  PAGE: incomplete, with no report from s0 in minute 1, s2 in minute 1\n"; got != want {
+		t.Errorf("the report is:\n%s", got)
 	}
 }
 
