@@ -2,8 +2,8 @@
 
 import ./buckets { Precision }
 import ./percentiles { Percent, Problem, Summary, Verdict, precision_for, vet_target }
-import ./periods { Name, Period, Queue, Room, Roster }
-import ./report { Report }
+import ./periods { Name, Period, Queue, Room, Roster, Seat, is_roster }
+import ./report { Report, is_report }
 import ./tally { Tally }
 
 must not panic
@@ -11,6 +11,23 @@ must not panic
 // As with a Summary, no method that edits one may allocate. periods.stet says how it grows.
 pub type Collector { pub readonly precision: Precision, pub readonly keep: Int, queue: Queue }
   where keep >= 1
+  claim @queue.items().size <= @keep and is_in_order(@queue.items())
+  claim every period in @queue.items() { is_roster(period.seats) }
+  claim is_at_precision(@queue.items(), @precision)
+
+pub spec fn is_in_order(kept: [Period]) -> Bool {
+  every later in 0..kept.size {
+    every earlier in 0..later { kept[earlier].number < kept[later].number }
+  }
+}
+
+pub spec fn is_at_precision(kept: [Period], precision: Precision) -> Bool {
+  every period in kept {
+    every seat in period.seats {
+      if seat.report is some(report) { report.precision == precision }
+    }
+  }
+}
 
 // The periods from `first` to `last`, inclusive.
 pub data Window { first: Int, last: Int }
@@ -21,6 +38,9 @@ pub data Owed { period: Int, name: Name }
 // Returns a collector for summaries that were made for `error`, which keeps `keep` periods.
 export fn Collector.new(error: Percent, keep: Int) -> Collector fails Problem {
   claim terminates
+  claim succeeds == (0.01 <= error <= 100 and keep >= 1)
+  claim if succeeds { result.precision == Summary(error).precision }
+  claim if succeeds { result.keep == keep and result.periods().is_empty() }
 
   precision = precision_for(error)
   if keep < 1 { fail :bad_keep }
@@ -29,6 +49,10 @@ export fn Collector.new(error: Percent, keep: Int) -> Collector fails Problem {
 
 // Returns the periods that are kept, in order of number.
 pub fn Collector.periods(self) -> [Period] { @queue.items() }
+
+pub spec fn Collector.keeps(self, number: Int) -> Bool {
+  any period in @periods() { period.number == number }
+}
 
 // Returns the memory that the next `open` needs.
 export fn Collector.room(self) -> Room {
@@ -43,17 +67,40 @@ export fn Collector.open(edit self, number: Int, take roster: Roster, take room:
   require @queue.can_push(room)
   claim terminates
   claim never allocates
+  claim if fails { identical(self, old self) }
+  claim @precision == old @precision and @keep == old @keep
+
+  spec before = (old self).periods()
+
+  claim (fails :bad_period) == (number < 0 or any period in before { period.number >= number })
+  claim if succeeds {
+    @periods().size == min(before.size + 1, @keep)
+      and identical(@periods()[..@periods().size - 1], before[before.size + 1 - @periods().size..])
+  }
+
+  // The new period has the roster's names, and none of them has been heard.
+  claim if succeeds {
+    @periods().last() is some(opened)
+      and opened.number == number
+      and is_permutation(opened.seats, old roster.seats)
+      and every seat in opened.seats { seat.report is none }
+  }
 
   if number < 0 or (@periods().last() is some(newest) and number <= newest.number) {
     fail :bad_period
   }
 
   @queue.push(Period { number, seats: roster.into_seats() }, room)
-  if @periods().size > @keep { @queue.forget_oldest() }
+  if @queue.items().size > @keep { @queue.forget_oldest() }
 }
 
 // Returns a period's position among those that are kept.
 fn Collector.find(self, number: Int) -> Size fails Problem {
+  claim if @keeps(number) { succeeds } else { fails :not_kept }
+  claim if succeeds {
+    result < @periods().size and @periods()[result].number == number
+  }
+
   kept = @periods()
   at = kept.partition_point(period => period.number < number)
   if at == kept.size or kept[at].number != number { fail :not_kept }
@@ -64,6 +111,27 @@ fn Collector.find(self, number: Int) -> Size fails Problem {
 // That takes memory, so it's a separate call, which edits nothing.
 export fn Collector.vet(self, name: [u8], number: Int, data: [u8]) -> Report? fails Problem {
   claim terminates
+  claim if not @keeps(number) { fails :not_kept }
+  claim every period in @periods() {
+    if period.number == number and not period.lists(name) { fails :not_on_roster }
+  }
+
+  claim every period in @periods() {
+    every seat in period.seats {
+      if period.number == number and seat.name == name {
+        if not is_report(data, @precision) {
+          fails and not (fails :conflict)
+        } else if seat.report is some(earlier) {
+          if earlier.bytes == data { succeeds and result is none } else { fails :conflict }
+        } else {
+          succeeds
+            and result is some(fresh)
+            and fresh.bytes == data
+            and fresh.precision == @precision
+        }
+      }
+    }
+  }
 
   period = @periods()[@find(number)]
   seat = period.seats[period.find(name)]
@@ -77,12 +145,46 @@ export fn Collector.vet(self, name: [u8], number: Int, data: [u8]) -> Report? fa
 export fn Collector.file(edit self, name: [u8], number: Int, take report: Report) fails Problem {
   claim terminates
   claim never allocates
+  claim if fails { identical(self, old self) }
+  claim @precision == old @precision and @keep == old @keep
+  claim succeeds == (report.precision == @precision and (old self).is_owed(number, name))
+  claim if succeeds {
+    is_filed((old self).periods(), @periods(), number, name, report)
+  }
 
   at = @queue.start + @find(number)
   place = @queue.slots[at].find(name)
   if report.precision != @precision { fail :different_accuracy }
   if @queue.slots[at].seats[place].report is not none { fail :conflict }
   @queue.slots[at].seats[place].report = report
+}
+
+pub spec fn Collector.is_owed(self, number: Int, name: [u8]) -> Bool {
+  any period in @periods() {
+    period.number == number
+      and any seat in period.seats { seat.name == name and seat.report is none }
+  }
+}
+
+// Whether the only difference is that this name's seat in this period has this report.
+pub spec fn is_filed(
+  before: [Period],
+  after: [Period],
+  number: Int,
+  name: [u8],
+  report: Report,
+) -> Bool {
+  after.size == before.size and every at, period in before {
+    after[at].number == period.number
+      and after[at].seats.size == period.seats.size
+      and every place, seat in period.seats {
+        if period.number == number and seat.name == name {
+          identical(after[at].seats[place], Seat { name: seat.name, report })
+        } else {
+          identical(after[at].seats[place], seat)
+        }
+      }
+  }
 }
 
 // Returns a window's periods, if every number in it is kept.

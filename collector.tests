@@ -106,12 +106,18 @@ test "a report settles just its own server and period, however late it is" {
   expect collector.owed(7, 8) == "7a 7b 8a 8c"
 }
 
+fn Collector.contents(self) -> List<(Int, Name, List<u8>?)> {
+  @periods().flat_map(period => {
+    period.seats.map(seat => (period.number, seat.name, seat.report?.bytes))
+  })
+}
+
 test "a report's faults are checked in order, and change nothing" {
   var collector = Collector(1, 5)
   collector.open_with(1, ["a", "b"])
   first = sent(99, 10 * ms)
   collector.hand_in("a", 1, first)
-  before = collector
+  before = collector.contents()
 
   expect collector.hand_in("c", 2, damaged(first)) fails :not_kept
   expect collector.hand_in(each("", "aa", "c"), 1, damaged(first)) fails :not_on_roster
@@ -121,7 +127,7 @@ test "a report's faults are checked in order, and change nothing" {
   expect collector.hand_in(name, 1, forged([Int.max_value(), 1])) fails :too_many
   expect collector.hand_in("a", 1, sent(1, 10 * ms)) fails :conflict
   expect collector.hand_in("a", 1, first)
-  expect collector == before
+  expect collector.contents() == before
 }
 
 test "other bytes for the same counts aren't a repeat" {

@@ -95,6 +95,9 @@ export fn Summary.new(error: Percent) -> Summary fails Problem {
 }
 
 pub fn Summary.empty(precision: Precision) -> Summary {
+  claim result.precision == precision
+  claim result.total == 0 and every count in result.counts { count == 0 }
+
   Summary { precision, counts: List.filled(buckets.count(precision), 0), total: 0 }
 }
 

@@ -27,8 +27,23 @@ pub data Period { number: Number, seats: List<Seat> }
 
 pub type Number = Int where 0 <= it
 
+// Whether there are one or more nonempty names, in order and with none twice.
+pub spec fn is_roster(seats: [Seat]) -> Bool {
+  seats.size > 0 and (every seat in seats { seat.name.size > 0 }) and every later in 0..seats.size {
+    every earlier in 0..later { seats[earlier].name < seats[later].name }
+  }
+}
+
+pub spec fn Period.lists(self, name: [u8]) -> Bool {
+  any seat in @seats { seat.name == name }
+}
+
 // Returns a name's position on the roster.
 pub fn Period.find(self, name: [u8]) -> Size fails Problem {
+  proved require is_roster(@seats)
+  claim if @lists(name) { succeeds } else { fails :not_on_roster }
+  claim if succeeds { result < @seats.size and @seats[result].name == name }
+
   at = @seats.partition_point(seat => seat.name[..] < name)
   if at == @seats.size or @seats[at].name != name { fail :not_on_roster }
   at
@@ -36,9 +51,11 @@ pub fn Period.find(self, name: [u8]) -> Size fails Problem {
 
 // The names for a period that's about to be opened. Each is empty until it's set.
 pub type Roster { pub readonly seats: List<Seat> }
+  claim every seat in @seats { seat.report is none }
 
 export fn Roster.new(size: Size) -> Roster {
   claim terminates
+  claim result.seats.size == size
 
   Roster { seats: List.filled_by(size, _ => Seat { name: [] }) }
 }
@@ -46,6 +63,7 @@ export fn Roster.new(size: Size) -> Roster {
 // Copies a name into the library's memory, for `Roster.set`.
 export fn copy_name(name: [u8]) -> Name {
   claim terminates
+  claim result == name
 
   copy name
 }
@@ -54,12 +72,18 @@ export fn Roster.set(edit self, at: Size, take name: Name) {
   require at < @seats.size
   claim terminates
   claim never allocates
+  claim identical(@seats, (old @seats).with_item_at(at, Seat { name }))
 
   @seats[at].name = name
 }
 
 // Returns the seats in order of name, if there are one or more distinct, nonempty names.
 pub fn Roster.into_seats(take self) -> List<Seat> fails Problem {
+  claim if succeeds { is_roster(result) and is_permutation(result, old @seats) }
+  claim if succeeds {
+    every seat in result { seat.report is none }
+  }
+
   var seats = take @seats
   sorted.sort_unstable(edit seats, (a, b) => a.name < b.name)
   if seats.is_empty() or seats.any(seat => seat.name.is_empty()) { fail :bad_roster }
@@ -97,11 +121,18 @@ pub fn Queue.can_push(self, room: Room) -> Bool {
 
 pub fn Queue.push(edit self, take period: Period, take room: Room) {
   require @can_push(room)
+  claim identical(@items(), (old self).items() + [period])
 
   if @end == @slots.size {
     var slots = take room.slots
     size = @end - @start
-    for at in 0..size { swap(edit slots[at], edit @slots[@start + at]) }
+    for at in 0..size {
+      invariant every moved in 0..at { identical(slots[moved], (old @slots)[@start + moved]) }
+      invariant every left in @start + at..@end { identical(@slots[left], (old @slots)[left]) }
+
+      swap(edit slots[at], edit @slots[@start + at])
+    }
+
     self = Queue { slots, start: 0, end: size }
   }
 
@@ -111,6 +142,7 @@ pub fn Queue.push(edit self, take period: Period, take room: Room) {
 
 pub fn Queue.forget_oldest(edit self) {
   require @start < @end
+  claim identical(@items(), (old self).items()[1..])
 
   @slots[@start] = vacant()
   @start += 1
