@@ -1,10 +1,15 @@
 // Keeps each server's report for the last few periods, and answers questions about a run of them.
 
+part proofs/windows
+
 import ./buckets { Precision }
-import ./percentiles { Percent, Problem, Summary, Verdict, precision_for, vet_target }
+import ./percentiles {
+  Percent, Problem, Summary, Verdict, precision_for, total_in, total_of, vet_target,
+}
 import ./periods { Name, Period, Queue, Room, Roster, Seat, is_roster }
 import ./report { Report, is_report }
 import ./tally { Tally }
+import ./wire { Entry }
 
 must not panic
 
@@ -31,6 +36,8 @@ pub spec fn is_at_precision(kept: [Period], precision: Precision) -> Bool {
 
 // The periods from `first` to `last`, inclusive.
 pub data Window { first: Int, last: Int }
+
+pub spec fn Window.has(self, number: Int) -> Bool { @first <= number <= @last }
 
 // A report that hasn't come.
 pub data Owed { period: Int, name: Name }
@@ -187,11 +194,25 @@ pub spec fn is_filed(
   }
 }
 
+// Whether the window runs forwards, and every number in it is kept.
+pub spec fn Collector.covers(self, window: Window) -> Bool {
+  window.first <= window.last and every number in window.first..=window.last { @keeps(number) }
+}
+
+pub spec fn Collector.within(self, window: Window) -> [Period] {
+  @periods().filter(period => window.has(period.number))
+}
+
 // Returns a window's periods, if every number in it is kept.
 pub fn Collector.periods_in(self, window: Window) -> [Period] fails Problem {
+  claim succeeds == @covers(window)
+  claim if succeeds { identical(result, @within(window)) }
+
   if window.first > window.last { fail :backward_window }
   from = @find(window.first)
   to = @find(window.last)
+  proof covers_if_none_is_skipped(self, window, from, to)
+  proof a_window_is_a_run(@periods(), window, from, to)
 
   // The numbers only rise, so none is skipped if there are this many.
   if to - from != window.last - window.first { fail :not_kept }
@@ -201,6 +222,14 @@ pub fn Collector.periods_in(self, window: Window) -> [Period] fails Problem {
 // Returns each report that a window is still owed, by period and then name.
 export fn Collector.missing(self, window: Window) -> List<Owed> fails Problem {
   claim terminates
+  claim succeeds == @covers(window)
+  claim if succeeds {
+    result == @within(window).flat_map(period => {
+      period.seats
+        .filter(seat => seat.report is none)
+        .map(seat => Owed { period: period.number, name: seat.name })
+    })
+  }
 
   @periods_in(window).flat_map(period => {
     period.seats.filter_map(seat => {
@@ -209,16 +238,47 @@ export fn Collector.missing(self, window: Window) -> List<Owed> fails Problem {
   })
 }
 
+// The buckets of each report in these periods, from one name or from everyone.
+pub spec fn entries_in(kept: [Period], only: [u8]?) -> [Entry] {
+  kept.flat_map(period => period.entries(only))
+}
+
+// Whether the summary holds exactly these buckets.
+pub spec fn is_sum_of(summary: Summary, entries: [Entry]) -> Bool {
+  summary.total == total_of(entries)
+    and every bucket, count in summary.counts { count == total_in(bucket, entries) }
+}
+
+// Whether the name is on any of these periods' rosters.
+pub spec fn is_listed(kept: [Period], name: [u8]) -> Bool {
+  any period in kept { period.lists(name) }
+}
+
 // Returns the responses that were heard in a window from everyone, even if reports are missing.
 export fn Collector.heard(self, window: Window) -> Summary fails Problem {
+  spec entries = entries_in(@within(window), none)
+
   claim terminates
+  claim succeeds == (@covers(window) and total_of(entries) <= Int.max_value())
+  claim if succeeds {
+    result.precision == @precision and is_sum_of(result, entries)
+  }
 
   added_up(@precision, @periods_in(window), none)
 }
 
 // Returns the responses that were heard in a window from one name on any of its rosters.
 export fn Collector.heard_from(self, window: Window, name: [u8]) -> Summary fails Problem {
+  spec entries = entries_in(@within(window), name)
+
   claim terminates
+  claim succeeds
+    == (@covers(window)
+      and is_listed(@within(window), name)
+      and total_of(entries) <= Int.max_value())
+  claim if succeeds {
+    result.precision == @precision and is_sum_of(result, entries)
+  }
 
   kept = @periods_in(window)
   if not kept.any(period => period.seats.any(seat => seat.name == name)) { fail :not_on_roster }
@@ -227,9 +287,21 @@ export fn Collector.heard_from(self, window: Window, name: [u8]) -> Summary fail
 
 // Merges the reports of one name, or of everyone.
 fn added_up(precision: Precision, kept: [Period], only: [u8]?) -> Summary fails Problem {
+  proved require is_at_precision(kept, precision)
+  claim if total_of(entries_in(kept, only)) <= Int.max_value() { succeeds } else { fails :too_many }
+  claim if succeeds {
+    result.precision == precision and is_sum_of(result, entries_in(kept, only))
+  }
+
   var summary = Summary.empty(precision)
-  for period in kept {
-    for seat in period.seats {
+  for at, period in kept {
+    invariant summary.precision == precision and is_sum_of(summary, entries_in(kept[..at], only))
+
+    for place, seat in period.seats {
+      invariant summary.precision == precision
+      invariant is_sum_of(summary, entries_before(kept, only, at, place))
+
+      proof a_part_is_no_larger(kept, only, at, place)
       if seat.is_for(only) and seat.report is some(report) { summary.merge(report.message()) }
     }
   }
@@ -237,10 +309,28 @@ fn added_up(precision: Precision, kept: [Period], only: [u8]?) -> Summary fails 
   summary
 }
 
+// Whether every report that the window is owed has come.
+pub spec fn Collector.is_complete(self, window: Window) -> Bool {
+  every period in @periods() {
+    if window.has(period.number) {
+      every seat in period.seats { seat.report is not none }
+    }
+  }
+}
+
 // Judges a target as a summary of the window would, unless a report is missing.
 export fn Collector.check(self, window: Window, percent: Percent, limit: Int) -> Verdict
     fails Problem {
+  spec is_fair = 0 < percent <= 100 and limit >= 0 and @covers(window)
+
   claim terminates
+  claim if not is_fair { fails }
+  claim if is_fair and not @is_complete(window) { succeeds and result == :incomplete }
+  claim if is_fair and @is_complete(window) {
+    succeeds == (0 < total_of(entries_in(@within(window), none)) <= Int.max_value())
+  }
+
+  claim if succeeds and @is_complete(window) { result == @heard(window).check(percent, limit) }
 
   vet_target(percent, limit)
   if @periods_in(window).any(period => period.seats.any(seat => seat.report is none)) {

@@ -7,6 +7,7 @@
 import sorted
 import ./percentiles { Problem }
 import ./report { Report }
+import ./wire { Entry }
 
 must not panic
 
@@ -20,6 +21,15 @@ pub data Seat { name: Name, report: Report? = none }
 pub fn Seat.is_for(self, only: [u8]?) -> Bool {
   name = only else return true
   @name == name
+}
+
+// The buckets that a seat adds to a question about one name, or about everyone.
+pub spec fn Seat.entries(self, only: [u8]?) -> [Entry] {
+  if (only is none or only == @name) and @report is some(report) {
+    report.packet.entries
+  } else {
+    []
+  }
 }
 
 // Its seats are in order of name.
@@ -36,6 +46,10 @@ pub spec fn is_roster(seats: [Seat]) -> Bool {
 
 pub spec fn Period.lists(self, name: [u8]) -> Bool {
   any seat in @seats { seat.name == name }
+}
+
+pub spec fn Period.entries(self, only: [u8]?) -> [Entry] {
+  @seats.flat_map(seat => seat.entries(only))
 }
 
 // Returns a name's position on the roster.

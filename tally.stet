@@ -1,9 +1,9 @@
 // Counts how many of a server's responses were over a limit.
 
-import ./buckets
-import ./percentiles { Count, Problem }
+import ./buckets { Precision }
+import ./percentiles { Count, Problem, total_of }
 import ./periods { Name }
-import ./wire { Packet }
+import ./wire { Entry, Packet }
 
 must not panic
 
@@ -13,11 +13,61 @@ pub data Tally { name: Name, heard: Count = 0, surely_over: Count = 0, possibly_
 
 // Adds a report's responses.
 pub fn Tally.add(edit self, packet: Packet, limit: Int) fails Problem {
-  for entry in packet.entries {
+  claim @name == old @name
+  claim if old @heard + total_of(packet.entries) <= Int.max_value() {
+    succeeds
+  } else {
+    fails :too_many
+  }
+
+  claim if succeeds {
+    @heard == old @heard + total_of(packet.entries)
+      and @surely_over == old @surely_over + wholly_over(packet.precision, limit, packet.entries)
+      and @possibly_over
+        == old @possibly_over + partly_over(packet.precision, limit, packet.entries)
+  }
+
+  for at, entry in packet.entries {
+    invariant @heard == old @heard + total_of(packet.entries[..at])
+    invariant @surely_over
+      == old @surely_over + wholly_over(packet.precision, limit, packet.entries[..at])
+    invariant @possibly_over
+      == old @possibly_over + partly_over(packet.precision, limit, packet.entries[..at])
+
     @heard = @heard.checked_add(entry.count) else fail :too_many
     if buckets.highest(packet.precision, entry.bucket) > limit { @possibly_over += entry.count }
     if buckets.lowest(packet.precision, entry.bucket) > limit { @surely_over += entry.count }
   }
+}
+
+// How many responses are in buckets whose every time is over the limit.
+pub spec fn wholly_over(precision: Precision, limit: Int, entries: [Entry]) -> Int {
+  entries.sum(entry => {
+    if entry.bucket < buckets.count(precision) and buckets.lowest(precision, entry.bucket) > limit {
+      entry.count
+    } else {
+      0
+    }
+  })
+}
+
+// How many responses are in buckets that have any time over the limit.
+pub spec fn partly_over(precision: Precision, limit: Int, entries: [Entry]) -> Int {
+  entries.sum(entry => {
+    if entry.bucket < buckets.count(precision)
+        and buckets.highest(precision, entry.bucket) > limit {
+      entry.count
+    } else {
+      0
+    }
+  })
+}
+
+// Whether the tally is that of exactly these buckets.
+pub spec fn Tally.counts(self, precision: Precision, limit: Int, entries: [Entry]) -> Bool {
+  @heard == total_of(entries)
+    and @surely_over == wholly_over(precision, limit, entries)
+    and @possibly_over == partly_over(precision, limit, entries)
 }
 
 // Whether this server is listed before the other.
