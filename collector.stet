@@ -340,20 +340,80 @@ export fn Collector.check(self, window: Window, percent: Percent, limit: Int) ->
   @heard(window).check(percent, limit)
 }
 
+// Whether each server's own responses are few enough to add up.
+pub spec fn has_room_for_each(kept: [Period]) -> Bool {
+  every period in kept {
+    every seat in period.seats { total_of(entries_in(kept, seat.name)) <= Int.max_value() }
+  }
+}
+
 // Counts the responses over a limit for each name on any of a window's rosters, slowest first.
 export fn Collector.slowest(self, window: Window, limit: Int) -> List<Tally> fails Problem {
+  spec kept = @within(window)
+
   claim terminates
+  claim succeeds == (limit >= 0 and @covers(window) and has_room_for_each(kept))
+  claim if succeeds {
+    every tally in result {
+      is_listed(kept, tally.name) and tally.counts(@precision, limit, entries_in(kept, tally.name))
+    }
+  }
+
+  claim if succeeds {
+    every period in kept {
+      every seat in period.seats {
+        any tally in result { tally.name == seat.name }
+      }
+    }
+  }
+
+  claim if succeeds {
+    every later, b in result {
+      every a in result[..later] {
+        a.name != b.name
+          and (-a.surely_over, -a.possibly_over, a.name)
+            < (-b.surely_over, -b.possibly_over, b.name)
+      }
+    }
+  }
 
   if limit < 0 { fail :negative_limit }
-  var tallies = tallies_by_name(@periods_in(window), limit).values()
+  var tallies = tallies_by_name(@precision, @periods_in(window), limit).values()
   tallies.sort_with((a, b) => a.is_slower_than(b))
   tallies
 }
 
-fn tallies_by_name(kept: [Period], limit: Int) -> Map<Name, Tally> fails Problem {
+fn tallies_by_name(precision: Precision, kept: [Period], limit: Int) -> Map<Name, Tally>
+    fails Problem {
+  proved require is_at_precision(kept, precision)
+  claim succeeds == has_room_for_each(kept)
+  claim if succeeds {
+    every name, tally in result {
+      tally.name == name
+        and is_listed(kept, name)
+        and tally.counts(precision, limit, entries_in(kept, name))
+    }
+  }
+
+  claim if succeeds { has_every_name(result, kept) }
+
   var tallies = Map<Name, Tally>()
-  for period in kept {
-    for seat in period.seats {
+  for at, period in kept {
+    invariant has_every_name(tallies, kept[..at])
+    invariant every name, tally in tallies { tally.name == name and is_listed(kept, name) }
+    invariant every name: Name {
+      is_tallied(tallies.get(name), precision, limit, entries_in(kept[..at], name))
+    }
+
+    for place, seat in period.seats {
+      invariant has_every_name(tallies, kept[..at])
+        and every done in period.seats[..place] { tallies.has(done.name) }
+      invariant every name, tally in tallies { tally.name == name and is_listed(kept, name) }
+      invariant every name: Name {
+        is_tallied(tallies.get(name), precision, limit, entries_before(kept, name, at, place))
+      }
+
+      proof a_part_is_no_larger(kept, seat.name, at, place)
       edit tally = tallies.get_or_insert(seat.name, Tally { name: seat.name })
       if seat.report is some(report) { tally.add(report.message().packet, limit) }
     }

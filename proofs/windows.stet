@@ -92,3 +92,14 @@ proof fn a_part_is_no_larger(kept: [Period], only: [u8]?, at: Int, place: Int) {
     == entries_in(kept[..at], only) + kept[at].entries(only) + entries_in(kept[at + 1..], only)
   prove total_of(rest) >= 0 and total_of(entries_in(kept[at + 1..], only)) >= 0
 }
+
+spec fn has_every_name(tallies: Map<Name, Tally>, kept: [Period]) -> Bool {
+  every period in kept {
+    every seat in period.seats { tallies.has(seat.name) }
+  }
+}
+
+// A name that has no tally yet has no entries either.
+spec fn is_tallied(found: Tally?, precision: Precision, limit: Int, entries: [Entry]) -> Bool {
+  if found is some(tally) { tally.counts(precision, limit, entries) } else { entries.size == 0 }
+}
