@@ -223,6 +223,7 @@ pub fn Collector.periods_in(self, window: Window) -> [Period] fails Problem {
 export fn Collector.missing(self, window: Window) -> List<Owed> fails Problem {
   claim terminates
   claim succeeds == @covers(window)
+  claim if succeeds { result.is_empty() == @is_complete(window) }
   claim if succeeds {
     result == @within(window).flat_map(period => {
       period.seats

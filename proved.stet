@@ -1,9 +1,14 @@
 // The rules in NOTES.md, stated about the response times themselves, which a summary doesn't keep.
 
-part proofs/ranks
+part proved_windows, proofs/ranks, proofs/reports
 
 import ./buckets { Precision, Time }
-import ./percentiles { Message, Percent, Problem, Summary, count_in }
+import ./collector { Collector, Window, entries_in, is_filed, is_in_order, is_listed }
+import ./percentiles { Message, Percent, Problem, Summary, count_in, total_in, total_of }
+import ./periods { Name, Period, Roster, is_roster }
+import ./report { Report, is_report }
+import ./tally { Tally, partly_over, wholly_over }
+import ./wire { Entry }
 
 const whole: Percent = 100
 

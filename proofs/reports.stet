@@ -1,0 +1,176 @@
+// Lemmas that connect a collector's reports to the times in them.
+
+part of proved
+
+spec fn entries_within(kept: [Period], window: Window, only: [u8]?) -> [Entry] {
+  entries_in(kept.filter(period => window.has(period.number)), only)
+}
+
+proof fn entries_join(a: [Period], b: [Period], window: Window, only: [u8]?) {
+  claim entries_within(a + b, window, only)
+    == entries_within(a, window, only) + entries_within(b, window, only)
+}
+
+proof fn opening_keeps_entries(before: [Period], after: [Period], window: Window, only: [u8]?) {
+  require is_in_order(before), is_in_order(after), 1 <= after.size <= before.size + 1
+  require identical(after[..after.size - 1], before[before.size + 1 - after.size..])
+  require every period in before { period.number < after[after.size - 1].number }
+  require every seat in after[after.size - 1].seats { seat.report is none }
+  claim if after[0].number <= window.first {
+    entries_within(after, window, only) == entries_within(before, window, only)
+  }
+
+  if after[0].number <= window.first {
+    forgotten = before.size + 1 - after.size
+    opened = after[after.size - 1]
+    prove opened.entries(only).size == 0
+    prove entries_within([opened], window, only).size == 0
+    prove every period in before[..forgotten] { period.number < after[0].number }
+    prove entries_within(before[..forgotten], window, only).size == 0
+    entries_join(before[..forgotten], before[forgotten..], window, only)
+    entries_join(before[forgotten..], [opened], window, only)
+    prove identical(before, before[..forgotten] + before[forgotten..])
+    prove identical(after, before[forgotten..] + [opened])
+  }
+}
+
+// Whether `after` counts what `before` and `added` do together.
+spec fn adds(before: [Entry], added: [Entry], after: [Entry]) -> Bool {
+  total_of(after) == total_of(before) + total_of(added) and every bucket: Int {
+    total_in(bucket, after) == total_in(bucket, before) + total_in(bucket, added)
+  }
+}
+
+proof fn filling_a_seat_adds_entries(before: Period, after: Period, place: Int, only: [u8]?) {
+  require 0 <= place < before.seats.size == after.seats.size, before.seats[place].report is none
+  require every other, seat in before.seats {
+    other == place or identical(after.seats[other], seat)
+  }
+
+  claim adds(before.entries(only), after.seats[place].entries(only), after.entries(only))
+
+  left = before.seats[..place]
+  right = before.seats[place + 1..]
+  prove identical(before.seats, left + [before.seats[place]] + right)
+  prove identical(after.seats, left + [after.seats[place]] + right)
+  prove before.entries(only)
+    == left.flat_map(seat => seat.entries(only)) + right.flat_map(seat => seat.entries(only))
+  prove after.entries(only)
+    == left.flat_map(seat => seat.entries(only))
+      + after.seats[place].entries(only)
+      + right.flat_map(seat => seat.entries(only))
+}
+
+proof fn entries_around(kept: [Period], at: Int, window: Window, only: [u8]?) {
+  require 0 <= at < kept.size
+  claim entries_within(kept, window, only)
+    == entries_within(kept[..at], window, only)
+      + (if window.has(kept[at].number) { kept[at].entries(only) } else { [] })
+      + entries_within(kept[at + 1..], window, only)
+
+  prove identical(kept, kept[..at] + [kept[at]] + kept[at + 1..])
+
+  entries_join(kept[..at], [kept[at]], window, only)
+  entries_join(kept[..at] + [kept[at]], kept[at + 1..], window, only)
+}
+
+proof fn filing_adds_entries(
+  before: [Period],
+  after: [Period],
+  number: Int,
+  name: [u8],
+  report: Report,
+  window: Window,
+  only: [u8]?,
+) {
+  require is_in_order(before), every period in before { is_roster(period.seats) }
+  require is_filed(before, after, number, name, report)
+  require any period in before {
+    period.number == number
+      and any seat in period.seats { seat.name == name and seat.report is none }
+  }
+
+  claim adds(
+    entries_within(before, window, only),
+    if window.has(number) and (only is none or only == name) { report.packet.entries } else { [] },
+    entries_within(after, window, only),
+  )
+
+  at = before.find_where(period => period.number == number) else never
+  place = before[at].seats.find_where(seat => seat.name == name) else never
+  prove every other, period in before { other == at or identical(after[other].seats, period.seats) }
+  prove identical(after[..at], before[..at]) and identical(after[at + 1..], before[at + 1..])
+  filling_a_seat_adds_entries(before[at], after[at], place, only)
+  entries_around(before, at, window, only)
+  entries_around(after, at, window, only)
+}
+
+// These two count the responses in the chosen buckets that come before `end`.
+spec fn chosen_entries(entries: [Entry], end: Int, is_chosen: fn(Int) -> Bool) -> Int {
+  entries.sum(entry => if entry.bucket < end and is_chosen(entry.bucket) { entry.count } else { 0 })
+}
+
+spec fn chosen_times(
+  precision: Precision,
+  times: [Int],
+  end: Int,
+  is_chosen: fn(Int) -> Bool,
+) -> Int {
+  times.count(time => {
+    0 <= time <= Int.max_value()
+      and buckets.holding(precision, time) < end
+      and is_chosen(buckets.holding(precision, time))
+  })
+}
+
+proof fn chosen_buckets_agree(
+  entries: [Entry],
+  precision: Precision,
+  times: [Int],
+  end: Int,
+  is_chosen: fn(Int) -> Bool,
+) {
+  require stands_for(entries, precision, times), 0 <= end <= buckets.count(precision)
+  claim chosen_entries(entries, end, is_chosen) == chosen_times(precision, times, end, is_chosen)
+
+  if end > 0 {
+    last = end - 1
+    chosen_buckets_agree(entries, precision, times, last, is_chosen)
+
+    // One more bucket adds the same number to each.
+    added = if is_chosen(last) { total_in(last, entries) } else { 0 }
+    prove chosen_entries(entries, end, is_chosen)
+        == chosen_entries(entries, last, is_chosen) + added by {
+      cases is_chosen(last)
+    }
+
+    prove chosen_times(precision, times, end, is_chosen)
+        == chosen_times(precision, times, last, is_chosen) + added by {
+      cases is_chosen(last)
+    }
+  }
+}
+
+proof fn counts_over(entries: [Entry], precision: Precision, times: [Int], limit: Int) {
+  require stands_for(entries, precision, times)
+  claim wholly_over(precision, limit, entries)
+    == times.count(time => start_of(precision, time) > limit)
+  claim partly_over(precision, limit, entries)
+    == times.count(time => end_of(precision, time) > limit)
+
+  end = buckets.count(precision)
+  chosen_buckets_agree(
+    entries,
+    precision,
+    times,
+    end,
+    bucket => 0 <= bucket < buckets.count(precision) and buckets.lowest(precision, bucket) > limit,
+  )
+  chosen_buckets_agree(
+    entries,
+    precision,
+    times,
+    end,
+    bucket => 0 <= bucket < buckets.count(precision) and buckets.highest(precision, bucket) > limit,
+  )
+}
