@@ -140,13 +140,7 @@ pub fn Queue.push(edit self, take period: Period, take room: Room) {
   if @end == @slots.size {
     var slots = take room.slots
     size = @end - @start
-    for at in 0..size {
-      invariant every moved in 0..at { identical(slots[moved], (old @slots)[@start + moved]) }
-      invariant every left in @start + at..@end { identical(@slots[left], (old @slots)[left]) }
-
-      swap(edit slots[at], edit @slots[@start + at])
-    }
-
+    for at in 0..size { swap(edit slots[at], edit @slots[@start + at]) }
     self = Queue { slots, start: 0, end: size }
   }
 

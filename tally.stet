@@ -28,6 +28,7 @@ pub fn Tally.add(edit self, packet: Packet, limit: Int) fails Problem {
   }
 
   for at, entry in packet.entries {
+    // Each of the three counts has the entries so far.
     invariant @heard == old @heard + total_of(packet.entries[..at])
     invariant @surely_over
       == old @surely_over + wholly_over(packet.precision, limit, packet.entries[..at])

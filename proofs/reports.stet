@@ -24,13 +24,8 @@ proof fn opening_keeps_entries(before: [Period], after: [Period], window: Window
     forgotten = before.size + 1 - after.size
     opened = after[after.size - 1]
     prove opened.entries(only).size == 0
-    prove entries_within([opened], window, only).size == 0
-    prove every period in before[..forgotten] { period.number < after[0].number }
     prove entries_within(before[..forgotten], window, only).size == 0
-    entries_join(before[..forgotten], before[forgotten..], window, only)
     entries_join(before[forgotten..], [opened], window, only)
-    prove identical(before, before[..forgotten] + before[forgotten..])
-    prove identical(after, before[forgotten..] + [opened])
   }
 }
 
@@ -51,7 +46,6 @@ proof fn filling_a_seat_adds_entries(before: Period, after: Period, place: Int, 
 
   left = before.seats[..place]
   right = before.seats[place + 1..]
-  prove identical(before.seats, left + [before.seats[place]] + right)
   prove identical(after.seats, left + [after.seats[place]] + right)
   prove before.entries(only)
     == left.flat_map(seat => seat.entries(only)) + right.flat_map(seat => seat.entries(only))
@@ -69,9 +63,6 @@ proof fn entries_around(kept: [Period], at: Int, window: Window, only: [u8]?) {
       + entries_within(kept[at + 1..], window, only)
 
   prove identical(kept, kept[..at] + [kept[at]] + kept[at + 1..])
-
-  entries_join(kept[..at], [kept[at]], window, only)
-  entries_join(kept[..at] + [kept[at]], kept[at + 1..], window, only)
 }
 
 proof fn filing_adds_entries(
@@ -137,17 +128,10 @@ proof fn chosen_buckets_agree(
     last = end - 1
     chosen_buckets_agree(entries, precision, times, last, is_chosen)
 
-    // One more bucket adds the same number to each.
+    // One more bucket adds as many responses to the entries as it has times.
     added = if is_chosen(last) { total_in(last, entries) } else { 0 }
     prove chosen_entries(entries, end, is_chosen)
-        == chosen_entries(entries, last, is_chosen) + added by {
-      cases is_chosen(last)
-    }
-
-    prove chosen_times(precision, times, end, is_chosen)
-        == chosen_times(precision, times, last, is_chosen) + added by {
-      cases is_chosen(last)
-    }
+      == chosen_entries(entries, last, is_chosen) + added
   }
 }
 

@@ -21,8 +21,6 @@ proof fn a_short_run_skips_nothing(kept: [Period], from: Int, to: Int, number: I
 
   at = from + number - kept[from].number
   numbers_rise(kept, from, at)
-  numbers_rise(kept, at, to)
-  prove kept[at].number == number
 }
 
 // Returns a number that a longer run skips.
@@ -61,11 +59,6 @@ proof fn a_window_is_a_run(kept: [Period], window: Window, from: Int, to: Int) {
 
   prove kept[..from].filter(period => window.has(period.number)).size == 0
   prove kept[to + 1..].filter(period => window.has(period.number)).size == 0
-  prove identical(
-    kept[from..to + 1].filter(period => window.has(period.number)),
-    kept[from..to + 1],
-  )
-  prove identical(kept, kept[..from] + kept[from..to + 1] + kept[to + 1..])
 }
 
 // The entries of the seats that come before this one, in these periods.
@@ -84,10 +77,8 @@ proof fn a_part_is_no_larger(kept: [Period], only: [u8]?, at: Int, place: Int) {
 
   seats = kept[at].seats
   rest = seats[place + 1..].flat_map(seat => seat.entries(only))
-  prove identical(seats, seats[..place] + [seats[place]] + seats[place + 1..])
   prove kept[at].entries(only)
     == seats[..place].flat_map(seat => seat.entries(only)) + seats[place].entries(only) + rest
-  prove identical(kept, kept[..at] + [kept[at]] + kept[at + 1..])
   prove entries_in(kept, only)
     == entries_in(kept[..at], only) + kept[at].entries(only) + entries_in(kept[at + 1..], only)
   prove total_of(rest) >= 0 and total_of(entries_in(kept[at + 1..], only)) >= 0
