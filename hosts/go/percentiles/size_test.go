@@ -2,6 +2,8 @@ package percentiles
 
 import (
 	"bytes"
+	"fmt"
+	"math"
 	"slices"
 	"testing"
 	"time"
@@ -25,6 +27,39 @@ func TestTheLargestSummaryTravels(t *testing.T) {
 	t.Logf("%d bytes", len(data))
 	expectError(t, fleet.Merge(data), nil)
 	expectSame(t, fleet, server)
+
+	c := must(NewCollector(0.01, 1))
+	defer c.Close()
+	expectError(t, c.Open(1, []string{"a"}), nil)
+	expectAccepted(t, c, "a", 1, data)
+	expectSame(t, must(c.Heard(Window{1, 1})), server)
+	expectSlowest(t, c, Window{1, 1}, 0, Tally{"a", int64(len(times)), int64(len(times) - 1), int64(len(times) - 1)})
+}
+
+// No call's time may grow with the square of the periods or the names, or this would take minutes.
+func TestALargeCollector(t *testing.T) {
+	message := sent(t, 1, time.Second)
+	for periods, servers := range map[int64]int{1: 200_000, 200_000: 1} {
+		c := must(NewCollector(1, math.MaxInt))
+		for period := range periods {
+			roster := make([]string, servers)
+			for i := range roster {
+				roster[i] = fmt.Sprint(period, "-", servers-i)
+			}
+			expectError(t, c.Open(period, roster), nil)
+			for _, name := range roster {
+				expectAccepted(t, c, name, period, message)
+			}
+		}
+		window := Window{0, periods - 1}
+		expectMissing(t, c, window)
+		expectJudged(t, c, window, Missed)
+		expectCount(t, must(c.HeardFrom(window, "0-1")), 1)
+		if tallies := must(c.Slowest(window, ms)); len(tallies) != 200_000 || tallies[0] != (Tally{"0-1", 1, 1, 1}) {
+			t.Errorf("%d servers were listed, starting with %v", len(tallies), tallies[0])
+		}
+		c.Close()
+	}
 }
 
 func TestAForgedLengthTakesNoMemory(t *testing.T) {
