@@ -64,6 +64,7 @@ pub spec fn Collector.keeps(self, number: Int) -> Bool {
 // Returns the memory that the next `open` needs.
 export fn Collector.room(self) -> Room {
   claim terminates
+  claim @queue.can_push(result)
 
   @queue.room()
 }

@@ -74,21 +74,24 @@ export fn Roster.new(size: Size) -> Roster {
   Roster { seats: List.filled_by(size, _ => Seat { name: [] }) }
 }
 
-// Copies a name into the library's memory, for `Roster.set`.
-export fn copy_name(name: [u8]) -> Name {
-  claim terminates
-  claim result == name
+// A name in the library's memory, for `Roster.set`. It's a handle, since the C header may allocate
+// to pass on a plain list.
+pub type CopiedName { pub readonly bytes: Name }
 
-  copy name
+export fn copy_name(name: [u8]) -> CopiedName {
+  claim terminates
+  claim result.bytes == name
+
+  CopiedName { bytes: name }
 }
 
-export fn Roster.set(edit self, at: Size, take name: Name) {
+export fn Roster.set(edit self, at: Size, take name: CopiedName) {
   require at < @seats.size
   claim terminates
   claim never allocates
-  claim identical(@seats, (old @seats).with_item_at(at, Seat { name }))
+  claim identical(@seats, (old @seats).with_item_at(at, Seat { name: old name.bytes }))
 
-  @seats[at].name = name
+  @seats[at].name = take name.bytes
 }
 
 // Returns the seats in order of name, if there are one or more distinct, nonempty names.

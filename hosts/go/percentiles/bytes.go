@@ -1,5 +1,8 @@
 package percentiles
 
+// The header also defines two of its types as macros, which cgo finds inconsistent with files that
+// only reach them through a function. So this file undefines them, and no other names them.
+
 // #include "lib/percentiles.h"
 // #undef percentiles_Bytes
 // #undef percentiles_U8List
@@ -8,13 +11,6 @@ import "C"
 import (
 	"bytes"
 	"unsafe"
-)
-
-// The header also defines these two names as macros, and cgo then finds them inconsistent with a
-// file that only reaches them through a function. So they're undefined above, and only named here.
-type (
-	byteList  = C.percentiles_U8List
-	byteSlice = C.percentiles_Bytes
 )
 
 // Bytes returns the summary in the form that Merge accepts. Equal summaries give equal bytes.
@@ -93,6 +89,11 @@ func readMessage(scratch *heap, data []byte) (*C.percentiles_Message, error) {
 // bytesOf lends a slice to the library for one call.
 func bytesOf(data []byte) C.percentiles_Bytes {
 	return C.percentiles_Bytes{data: (*C.uint8_t)(unsafe.SliceData(data)), size: C.size_t(len(data))}
+}
+
+// nameOf lends a string's bytes to the library, which only reads them.
+func nameOf(name string) C.percentiles_Bytes {
+	return bytesOf(unsafe.Slice(unsafe.StringData(name), len(name)))
 }
 
 // copyOf copies a list from the library's memory to Go's.

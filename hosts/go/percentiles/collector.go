@@ -74,13 +74,15 @@ func makeRoster(names []string, roster *C.percentiles_Roster) error {
 		return err
 	}
 	for at, name := range names {
-		var copied byteList
+		var copied C.percentiles_CopiedName
 		err := attempt(func() status { return C.percentiles_try_copy_name(nil, nameOf(name), &copied) })
 		if err != nil {
 			C.percentiles_drop_Roster(roster)
 			return err
 		}
-		err = attempt(func() status { return C.percentiles_try_Roster_set(nil, roster, C.int64_t(at), copied) })
+		err = attempt(func() status {
+			return C.percentiles_try_Roster_set(nil, roster, C.int64_t(at), C.percentiles_CopiedNameTaken{value: &copied})
+		})
 		if err != nil {
 			return err // This needs no memory, so only a fault in the library could abort it.
 		}
@@ -138,9 +140,4 @@ func makeReport(h *collectorHandle, name string, period int64, data []byte, repo
 		return errRepeat
 	}
 	return attempt(func() status { return C.percentiles_try_Report_duplicate(nil, &vetted.value, report) })
-}
-
-// nameOf lends a string's bytes to the library, which only reads them.
-func nameOf(name string) byteSlice {
-	return bytesOf(unsafe.Slice(unsafe.StringData(name), len(name)))
 }
