@@ -1,6 +1,6 @@
 # percentiles
 
-A library for a Go monitoring daemon. It folds response times into small summaries, merges those across a fleet, estimates percentiles within a relative error that you choose, and says whether a latency target was met, missed or too close to call. The daemon keeps the clock, the network and the paging.
+A library for a Go monitoring daemon. It folds response times into small summaries, merges those across a fleet, estimates percentiles within a relative error that you choose, and says whether a latency target was met, missed or too close to call. Its collector does that for the last few periods, and says which servers are missing and which are slow. The daemon keeps the clock, the network and the paging.
 
 ## Build and run
 It needs Stet, Go 1.24 or later, and a C compiler.
@@ -35,15 +35,24 @@ func main() {
 	check(err)
 
 	// On the collector:
-	fleet, err := percentiles.New(1)
+	collector, err := percentiles.NewCollector(1, 60) // keeps 60 periods
 	check(err)
-	defer fleet.Close()
-	check(fleet.Merge(message))
-	p99, err := fleet.Percentile(99)
+	defer collector.Close()
+	check(collector.Open(7, []string{"web1", "web2"})) // the servers that owe period 7 a report
+	_, err = collector.Report("web1", 7, message)
 	check(err)
-	verdict, err := fleet.Check(percentiles.Target{Percent: 99, Limit: 250 * time.Millisecond})
+
+	window := percentiles.Window{First: 7, Last: 7}
+	verdict, err := collector.Check(window, percentiles.Target{Percent: 99, Limit: 250 * time.Millisecond})
 	check(err)
-	fmt.Println(p99.Time, verdict) // 179.306495ms met
+	missing, err := collector.Missing(window)
+	check(err)
+	heard, err := collector.Heard(window)
+	check(err)
+	defer heard.Close()
+	p99, err := heard.Percentile(99)
+	check(err)
+	fmt.Println(verdict, missing, p99.Time) // incomplete [{7 web2}] 179.306495ms
 }
 
 func check(err error) {
@@ -59,12 +68,28 @@ func check(err error) {
 - **Zero and extreme times** are counted like any other, up to the longest `time.Duration`, and zero comes back exactly. A negative time gets its whole batch refused.
 - **An empty summary** gives `ErrEmpty`, and never `Met`.
 - **Damaged bytes** give `ErrDamaged`. The checksum catches accidents and not forgery. The format is in wire.stet.
-- **A verdict covers what was merged.** The library can't tell that a server is missing, or that a message came twice. Keep one message for each server, and don't trust a verdict unless they all merged. fleetwatch shows how.
+- **A summary's verdict covers what was merged.** `Merge` can't tell that a server is missing, or that a message came twice, so judge a fleet with a collector. That goes for a summary from `Heard` too.
 - **Goroutines** may share a summary. A copy of a `Summary` is another name for the same one, so closing either closes both. Don't change a batch or a message until the call that has it returns, since the library reads it in place, and the race detector can't see that.
 - **Close each summary.** One that's dropped unclosed is freed after a garbage collection, but Go doesn't see its size, so a daemon that makes little other garbage can run out of memory first.
-- **Running out of memory** in the library gives `ErrAborted`. That call changes nothing and leaks nothing, so it can be made again. Recording and judging need no memory.
+- **Running out of memory** in the library gives `ErrAborted`. That call changes nothing and leaks nothing, so it can be made again. Recording and judging a summary need no memory.
 
 A summary takes 30 KB of memory at 1%, and 3.3 MB at 0.01%, however much it holds. Merging a message takes at most 12.6 MB more, even if it's forged. At 1%, a server's 25,000 invented times travel as about 2 KB, recording takes about 2 ns a time in batches of 1,000, and merging and judging forty servers takes about 0.2 ms.
+
+## The collector
+- **`Open`** starts a period, with a number above any opened before, and a roster of one or more distinct, nonempty names, which are compared by their bytes. Opening one period too many forgets the oldest.
+- **`Report`** takes a server's bytes for a period, however late and in any order. The same bytes again are a repeat, and change nothing. It refuses these, in this order: `ErrNotKept`, `ErrNotOnRoster`, bytes that an empty summary's `Merge` would refuse, and `ErrConflict` for different bytes from a server that was already heard. It can't tell who really sent them, so check that first.
+- **A `Window`** runs from a first period to a last, inclusive. It's refused if it runs backwards, or if any number in it isn't kept, so number the periods without gaps if windows are to span them.
+
+| Ask a window | For |
+|-|-|
+| `Check` | `Incomplete` if any report is missing, and otherwise what its summary would say |
+| `Missing` | Each period and name that's still owed |
+| `Heard`, `HeardFrom` | A new summary for everyone or for one name, even with reports missing. Close it |
+| `Slowest` | Each name with its responses heard, and how many are surely and possibly over a limit, slowest first |
+
+A question that would add up more than 2^63 - 1 responses gives `ErrTooMany`. What's said above about goroutines, copies, closing and running out of memory goes for a collector too, except that its questions need memory while they run: a summary's worth (twice that for `Heard` and `HeardFrom`), a merge's, and room for any list that they return.
+
+A collector holds its reports' bytes, its rosters' names, and about 60 bytes more for each name and each period. Sixty periods of forty 2.7 KB reports take 6.7 MB, and a verdict on them all takes about 17 ms.
 
 ## What's proved
 These hold for the Stet library, for every input. proved.stet states the first five about the recorded times themselves. Its last laws start from an error and each server's times, make the calls that a daemon would, and compare the collector's answers with the sorted times.
@@ -75,20 +100,29 @@ These hold for the Stet library, for every input. proved.stet states the first f
 - Valid errors, batches and questions are always accepted, and so are bytes from a summary of the same accuracy, unless the count would pass 2^63 - 1. A question needs a summary with some times in it.
 - A summary has the coarsest buckets that keep it within its error.
 - A refused batch or summary changes nothing, and changing any one byte of a summary gets it refused. So does another format's tag.
-- No input makes the library panic or loop forever. It can still run out of memory while it makes a summary, or reads or writes a message, but not while it's editing a summary.
+- No input makes the library panic or loop forever. It can still run out of memory, but not while it's editing a summary or a collector.
 
-The proofs stop at the library's C interface. They trust Stet's compiler, the C that it generates, and the claims of its standard library, which has the encoding and the checksum. The laws that sort the times cover up to 2^48 of them, which is the most that a list can hold.
+These hold for a collector. proved_windows.stet states the first three about the times themselves, and the rest are claims in collector.stet.
+- A window is only called met, missed or too close when every report that it's owed has come, and met and missed are then true of its times. It's incomplete exactly if something is listed as missing.
+- A window's times, for everyone or for one name, are those of each accepted report once, whenever the reports came. Repeats, refusals and new periods don't change them while it's kept. What was heard is the summary of those times, and a complete window's verdict is that summary's.
+- The number of a server's heard responses that were really over the limit is between its two counts, which are exactly those whose whole bucket, and any of whose bucket, is over it. Each name on the window's rosters is listed once, in the order that `Slowest` promises.
+- An intact report of the same accuracy that's owed is always accepted, if its own count fits, and fills only its own server's place in its own period. A server's first report stands, and only the same bytes are a repeat. A report's faults are checked in the order above.
+- A period that's opened has exactly its roster's names, all of them owed, and only the oldest period is forgotten, when there's one too many. A number that doesn't rise and a bad roster are refused, and change nothing. That every good roster is accepted is only tested.
+- A window is answered exactly if it runs forwards and all of it is kept, unless the question is bad, has too many responses to add up, or asks for a verdict on none. What's missing is exactly what's owed, by period and then name.
+
+The proofs stop at the library's C interface, where opening a period or handing in a report takes several calls, which the Go package has to make in the right order. They trust Stet's compiler, the C that it generates, and the claims of its standard library, which has the encoding and the checksum. The laws that sort the times cover up to 2^48 of them, which is the most that a list can hold.
 
 ## What's only tested
 `stet test --scripts` runs all of these.
 - **That the Go package passes numbers on exactly.** The tests have answers that change with one nanosecond of a time or a limit, or one millionth of a percent. Every percentage of six places is tried in the conversion from a float.
-- **Its locking, `Drain` and errors,** including which error each refusal gives.
-- **Memory** (hosts/go/memorytest). An allocator that counts shows that finished and refused calls leave nothing behind, that `Close` and the garbage collector free a summary, but not while a copy can still use it, and that a summary and a merge take what's said above, with a few forged lengths for the merge. It also fails each allocation of every call in turn, which has to give `ErrAborted` and leave the summary and the library's memory as they were.
+- **Its locking, `Drain` and errors,** including which error each refusal gives, and goroutines that race to hand in the same reports.
+- **That a collector agrees with a model** that keeps every time, over drawn runs of periods, reports and questions (tests/collector_model.tests).
+- **Memory** (hosts/go/memorytest). An allocator that counts shows that finished and refused calls leave nothing behind, that `Close` and the garbage collector free a summary or a collector, but not while a copy can still use it, and that a summary and a merge take what's said above, with a few forged lengths for the merge. It counts each call's scratch record too, and a collector's size over 1,000 periods. It also fails each allocation of every call in turn, which has to give `ErrAborted` and leave the summary or collector and the library's memory as they were.
 - **That a summary which is cut short or added to is refused.** Damage to several bytes has about one chance in four billion of passing the checksum.
-- **That fleetwatch's verdict is true of the whole fleet,** and that it pages for a missed target, even if messages are damaged or lost.
+- **That fleetwatch's verdict is true of the whole fleet,** and that it pages for a missed target, even if messages are damaged, lost or repeated.
 - **That the format stays the same from one build to the next.** tests/other_builds.tests has the first build's messages, which this one has to send for the same times, and read as the same percentiles.
 
-The speeds above were measured by hand, and nothing checks them.
+The speeds above were measured by hand, and a test only checks that a verdict on sixty periods takes under a second.
 
 ## What's checked at run time
-The Go package refuses a closed summary, and a float that isn't a percentage of six places. The library checks the other arguments, and each message's checksum and contents. No promise relies on the library testing its own answer.
+The Go package refuses a closed summary or collector, and a float that isn't a percentage of six places. The library checks the other arguments, and each message's checksum and contents. A roster's names are checked to be in order after they're sorted, and the C interface checks that the room and the roster position that the Go package passes are large enough and in range. No other promise relies on the library testing its own answer.
