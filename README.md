@@ -92,7 +92,7 @@ A question that would add up more than 2^63 - 1 responses gives `ErrTooMany`. Wh
 A collector holds its reports' bytes, its rosters' names, and about 60 bytes more for each name and each period. Sixty periods of forty 2.7 KB reports take 6.7 MB, and a verdict on them all takes about 17 ms.
 
 ## What's proved
-These hold for the Stet library, for every input. proved.stet states the first five about the recorded times themselves. Its last laws start from an error and each server's times, make the calls that a daemon would, and compare the collector's answers with the sorted times.
+These hold for the Stet library, for every input. proved.stet states the first five about the recorded times themselves. Its last laws start from an error and each server's times, record and merge them as a daemon would, and compare the merged summary's answers with the sorted times.
 - Every percentile is within the error that was asked for, and both it and the true one are between the estimate's bounds, which are at most twice the error apart. Any times have exactly one true percentile, which is the one that sorting them gives.
 - A target that's called met was met, and one that's called missed was missed. It's only too close to call if the limit is in the same bucket as the true percentile, and so within twice the error of it.
 - Recording a batch, or merging a summary's bytes, counts each time exactly once. The count is the number of those times, and clearing a summary forgets them all.
@@ -106,7 +106,7 @@ These hold for a collector. proved_windows.stet states the first three about the
 - A window is only called met, missed or too close when every report that it's owed has come, and met and missed are then true of its times. It's incomplete exactly if something is listed as missing.
 - A window's times, for everyone or for one name, are those of each accepted report once, whenever the reports came. Repeats, refusals and new periods don't change them while it's kept. What was heard is the summary of those times, and a complete window's verdict is that summary's.
 - The number of a server's heard responses that were really over the limit is between its two counts, which are exactly those whose whole bucket, and any of whose bucket, is over it. Each name on the window's rosters is listed once, in the order that `Slowest` promises.
-- An intact report of the same accuracy that's owed is always accepted, if its own count fits, and fills only its own server's place in its own period. A server's first report stands, and only the same bytes are a repeat. A report's faults are checked in the order above.
+- An intact report of the same accuracy that's owed is always accepted, if its own count fits, and fills only its own server's place in its own period. A server's first report stands, and only the same bytes are a repeat. A report's faults are checked in the order above, though which error bad bytes get is only tested.
 - A period that's opened has exactly its roster's names, all of them owed, and only the oldest period is forgotten, when there's one too many. A number that doesn't rise and a bad roster are refused, and change nothing. That every good roster is accepted is only tested.
 - A window is answered exactly if it runs forwards and all of it is kept, unless the question is bad, has too many responses to add up, or asks for a verdict on none. What's missing is exactly what's owed, by period and then name.
 
