@@ -1,7 +1,7 @@
 # Notes
 
 ## Open questions
-- **Should a collector accept a report whose own counts pass 2^63 - 1?** No summary can send one, so it's forged or faulty. Today it's refused with `ErrTooMany`, as a merge refuses it, and its server stays missing. Accepting it would shut out that server's real report, and get every question that adds it up refused.
+- **What should retiring a server do to a period that it has already reported for?** Taking its name off that roster, as the ticket says, would drop an accepted report, and could turn a missed target into a met one. Rules 3, 4 and 10 forbid that. So today it stays on that period's roster, its report still counts, and the same bytes are still a repeat. It comes off the rosters where it's missing. The other safe choice is to refuse the whole retirement.
 
 ## Rules that must always hold
 1. Every percentile is within the relative error that I asked for.
@@ -16,6 +16,8 @@
 10. However reports are delayed, reordered or repeated, a window's answers are those of recording each accepted report's responses once, in one place.
 11. The number of a server's heard responses that were really over the limit is always between its two counts.
 12. A collector's memory follows the size of the reports that it keeps, and isn't a whole summary for each.
+13. Once a server is retired, it's never missing from that period or a later one, until I put it on a new roster.
+14. Retiring a server never changes what another server owes.
 
 ## Other rules
 - A summary uses the coarsest buckets that keep it within its error, so its real error is a power of two: asking for 1% gives 1/128. Two summaries merge if their errors lead to the same buckets, as 1% and 1.5% do.
@@ -29,4 +31,7 @@
 - A window with a report missing is incomplete, even if what was heard is empty or too many to add up.
 - Who is slow adds up each server by itself, so it's only refused as too many if one server's responses pass 2^63 - 1.
 - Reports are compared by their bytes, so other bytes for the same counts are a conflict.
-- fleetwatch pages as soon as a server is unheard, and judges the period again if its report comes late.
+- A report whose own counts pass 2^63 - 1 is refused with `ErrTooMany`, and its server stays missing.
+- Retiring a server that's the only name on one of those rosters is refused as a bad roster, even if it has reported there.
+- Retiring a server that has reported for all of those periods succeeds, and writes off nothing.
+- fleetwatch pages as soon as a server is unheard, and judges the period again if its report comes late or it's retired. It only retires a server that it's told was switched off.
