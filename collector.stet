@@ -195,6 +195,26 @@ pub spec fn is_filed(
   }
 }
 
+// Takes a name off the roster of period `first`, and of each later one, and returns how many
+// missing reports that wrote off. It stays wherever it has reported, since an accepted report has
+// to count.
+export fn Collector.retire(edit self, name: [u8], first: Int) -> Size fails Problem {
+  claim terminates
+  claim never allocates
+
+  from = @find(first)
+  later = @periods()[from..]
+  if not later.any(period => period.has(name)) { fail :not_on_roster }
+  if later.any(period => period.seats.size == 1 and period.has(name)) { fail :bad_roster }
+
+  var written_off = 0
+  for at in @queue.start + from..@queue.end {
+    if @queue.slots[at].write_off(name) { written_off += 1 }
+  }
+
+  written_off
+}
+
 // Whether the window runs forwards, and every number in it is kept.
 pub spec fn Collector.covers(self, window: Window) -> Bool {
   window.first <= window.last and every number in window.first..=window.last { @keeps(number) }

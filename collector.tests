@@ -245,3 +245,99 @@ test "who is slow is only too many if one server's responses are" {
   collector.hand_in("b", 2, forged([1 << 62]))
   expect collector.slowest(span(1, 2), 5) fails :too_many
 }
+
+test "a server that was switched off stops holding up a verdict once it's retired" {
+  var collector = Collector(1, 5)
+  for number in 1..=3 {
+    collector.open_with(number, ["a", "b", "c"])
+    for name in ["a", "b"] { collector.hand_in(name, number, sent(100, 10 * ms)) }
+  }
+
+  collector.hand_in("c", 1, sent(100, 10 * ms))
+  expect collector.verdict(1, 3) == :incomplete and collector.owed(1, 3) == "2c 3c"
+
+  expect collector.retire("c", 2) == 2
+  expect collector.verdict(1, 3) == :met and collector.owed(1, 3) == ""
+  expect collector.heard(span(1, 3)).count() == 700
+  expect collector.ranking(span(1, 3), 250 * ms) == "a 300 0 0, b 300 0 0, c 100 0 0"
+  expect collector.ranking(span(2, 3), 250 * ms) == "a 200 0 0, b 200 0 0"
+  expect collector.heard_from(span(2, 3), "c") fails :not_on_roster
+  expect collector.hand_in("c", 3, sent(100, 10 * ms)) fails :not_on_roster
+}
+
+test "a retired server still owes its earlier reports" {
+  var collector = Collector(1, 5)
+  for number in [1, 2] {
+    collector.open_with(number, ["a", "b"])
+    collector.hand_in("a", number, sent(100, 10 * ms))
+  }
+
+  expect collector.retire("b", 2) == 1
+  expect collector.verdict(2, 2) == :met
+  expect collector.verdict(1, 2) == :incomplete and collector.owed(1, 2) == "1b"
+  collector.hand_in("b", 1, sent(3, 900 * ms))
+  expect collector.heard(span(1, 2)).count() == 203 and collector.verdict(1, 2) == :missed
+}
+
+test "retiring a server leaves the others as they were" {
+  var collector = Collector(1, 5)
+  collector.open_with(1, ["a", "b", "c"])
+  collector.hand_in("c", 1, sent(100, 10 * ms))
+  expect collector.retire("a", 1) == 1
+  expect collector.verdict(1, 1) == :incomplete and collector.owed(1, 1) == "1b"
+  expect collector.hand_in("c", 1, sent(100, 10 * ms))
+  expect not collector.hand_in("b", 1, sent(0, 0))
+  expect collector.verdict(1, 1) == :met and collector.heard(span(1, 1)).count() == 100
+}
+
+test "a retirement passes over gaps, and the server may come back" {
+  var collector = Collector(1, 5)
+  collector.open_with(1, ["a", "b"])
+  collector.open_with(2, ["a"])
+  collector.open_with(4, ["a", "b"])
+  expect collector.retire("b", 1) == 2
+  collector.open_with(5, ["a", "b"])
+  expect collector.owed(4, 5) == "4a 5a 5b"
+  expect collector.hand_in("b", 4, sent(1, 10 * ms)) fails :not_on_roster
+  expect not collector.hand_in("b", 5, sent(1, 10 * ms))
+}
+
+test "a retirement's faults are checked in order, and change nothing" {
+  var collector = Collector(1, 3)
+  for number in [1, 2, 4] { collector.open_with(number, ["a", "b"]) }
+  collector.open_with(5, ["a"])
+  before = collector.contents()
+
+  expect collector.retire(each("b", "z"), each(1, 3, 6, Int.min_value())) fails :not_kept
+  expect collector.retire(each("z", ""), 2) fails :not_on_roster
+  expect collector.retire("b", 5) fails :not_on_roster
+  expect collector.retire("a", 2) fails :bad_roster
+  expect collector.contents() == before and collector.owed(2, 2) == "2a 2b"
+  expect collector.retire("b", 2) == 2
+  expect collector.retire("b", 2) fails :not_on_roster
+}
+
+test "retiring a server can't hide the slow responses that it has already reported" {
+  var collector = Collector(1, 5)
+  for number in 1..=3 {
+    collector.open_with(number, ["a", "b"])
+    collector.hand_in("a", number, sent(100, 10 * ms))
+  }
+
+  collector.hand_in("b", 2, sent(100, 900 * ms))
+  expect collector.retire("b", 1) == 2
+  expect collector.verdict(2, 2) == :missed and collector.verdict(1, 3) == :missed
+  expect collector.ranking(span(1, 3), 250 * ms) == "b 100 100 100, a 300 0 0"
+  expect collector.hand_in("b", 2, sent(100, 900 * ms))
+  expect collector.hand_in("b", each(1, 3), sent(1, 10 * ms)) fails :not_on_roster
+  expect collector.retire("b", 1) == 0
+}
+
+test "a roster's only name can't be retired, even once it has reported" {
+  var collector = Collector(1, 5)
+  collector.open_with(1, ["a"])
+  collector.hand_in("a", 1, sent(1, 10 * ms))
+  collector.open_with(2, ["a", "b"])
+  expect collector.retire("a", 1) fails :bad_roster
+  expect collector.retire("a", 2) == 1
+}

@@ -42,13 +42,13 @@ pub type Problem =
   | bad_keep
   // The period's number is negative, or isn't above every one that was opened before.
   | bad_period
-  // The roster isn't one or more distinct, nonempty names.
+  // The roster isn't one or more distinct, nonempty names, or a retirement would empty one.
   | bad_roster
   // The period, or one in the window, was never opened or has been forgotten.
   | not_kept
   // The window's first period is after its last.
   | backward_window
-  // The name isn't on the period's roster, or on any of the window's.
+  // The name isn't on the period's roster, or on any of a window's or a retirement's.
   | not_on_roster
   // The server was already heard for that period, with different bytes.
   | conflict

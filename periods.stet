@@ -63,6 +63,23 @@ pub fn Period.find(self, name: [u8]) -> Size fails Problem {
   at
 }
 
+pub fn Period.has(self, name: [u8]) -> Bool {
+  proved require is_roster(@seats)
+
+  _ = @find(name) catch _ { return false }
+  true
+}
+
+// Takes a name off the roster if its report is missing, and returns whether it did.
+pub fn Period.write_off(edit self, name: [u8]) -> Bool {
+  proved require is_roster(@seats)
+
+  at = @find(name) catch _ { return false }
+  if @seats[at].report is not none { return false }
+  @seats.remove(at)
+  true
+}
+
 // The names for a period that's about to be opened. Each is empty until it's set.
 pub type Roster { pub readonly seats: List<Seat> }
   claim every seat in @seats { seat.report is none }
