@@ -50,6 +50,25 @@ fn Model.hand_in(edit self, report: Accepted, is_damaged: Bool) -> Bool fails Pr
   false
 }
 
+fn Model.has_heard(self, number: Int, name: Str) -> Bool {
+  @accepted.any(it => it.number == number and it.name == name)
+}
+
+fn Model.retire(edit self, name: Str, first: Int) -> Size fails Problem {
+  _ = @roster(first)
+  listing = @opened.filter(it => it.number >= first and it.roster.any(other => other == name))
+  if listing.is_empty() { fail :not_on_roster }
+  if listing.any(it => it.roster.all(other => other == name)) { fail :bad_roster }
+
+  // An accepted report has to go on counting (rule 10 in NOTES.md).
+  unheard = listing.map(it => it.number).filter(number => not @has_heard(number, name))
+  for edit period in @opened {
+    if unheard.has(period.number) { period.roster.retain(other => other != name) }
+  }
+
+  unheard.size
+}
+
 fn Model.owed(self, window: Window) -> List<(Int, Text)> fails Problem {
   if window.first > window.last { fail :backward_window }
   var owed = List<(Int, Text)>()
@@ -62,7 +81,7 @@ fn Model.owed(self, window: Window) -> List<(Int, Text)> fails Problem {
 
 fn Model.missing(self, window: Window) -> List<Owed> fails Problem {
   @owed(window)
-    .filter(((number, name)) => not @accepted.any(it => it.number == number and it.name == name))
+    .filter(((number, name)) => not @has_heard(number, name))
     .map(((number, name)) => Owed { period: number, name: copy name.bytes })
 }
 
@@ -142,6 +161,12 @@ fn Run.hand_in(edit self) {
   expect real == outcome(() => @model.hand_in(report, is_damaged))
 }
 
+fn Run.retire(edit self) {
+  name = @draw(names)
+  first = @draw_number(-4, 1)
+  expect outcome(() => @real.retire(name, first)) == outcome(() => @model.retire(name, first))
+}
+
 fn Run.ask(edit self) {
   window = Window { first: @draw_number(-3, 0), last: @draw_number(-2, 1) }
   limit = @draw(times_to_draw)
@@ -162,6 +187,18 @@ test "a collector agrees with its model, however reports are delayed and repeate
     run.open()
     for _ in 0..8 {
       run.hand_in()
+      run.ask()
+    }
+  }
+}
+
+test "a collector agrees with its model while servers are retired and come back" (seed: u64) {
+  keep = each(1, 4)
+  var run = Run { real: Collector(error, keep), model: Model { keep }, rng: random.new(seed) }
+  for _ in 0..30 {
+    run.open()
+    for _ in 0..4 {
+      if run.rng.below(3) == 0 { run.retire() } else { run.hand_in() }
       run.ask()
     }
   }
