@@ -70,11 +70,15 @@ func everyCollectorCall(t *testing.T, message []byte) []collectorCall {
 	report := func(name string, period int64, data []byte) func(collector) error {
 		return func(c collector) error { return errorIn(c.Report(name, period, data)) }
 	}
+	retire := func(name string, first int64) func(collector) error {
+		return func(c collector) error { return errorIn(c.Retire(name, first)) }
+	}
 	cutShort := forged(message, func(b []byte) []byte { return b[:len(b)-1] })
 	first, unknown := percentiles.Window{First: 1, Last: 1}, percentiles.Window{First: 1, Last: 3}
 	calls := []collectorCall{
 		{"Open", open(3, "c", "a", "b"), nil, true},
 		{"Report", report("b", 2, message), nil, true},
+		{"Retire", retire("b", 1), nil, true},
 		{"Close", func(c collector) error { c.Close(); return nil }, nil, true},
 		{"Missing", func(c collector) error { return errorIn(c.Missing(bothPeriods)) }, nil, false},
 		{"Heard", func(c collector) error { return closing(c.Heard(bothPeriods)) }, nil, false},
@@ -90,6 +94,8 @@ func everyCollectorCall(t *testing.T, message []byte) []collectorCall {
 		{"a damaged report", report("b", 2, cutShort), percentiles.ErrDamaged, false},
 		{"another accuracy", report("b", 2, must(summaryOf(t, 5, spread(10)).Bytes())), percentiles.ErrDifferentAccuracy, false},
 		{"a conflict", report("a", 2, must(summaryOf(t, 1, spread(5)).Bytes())), percentiles.ErrConflict, false},
+		{"an early retirement", retire("b", 3), percentiles.ErrNotKept, false},
+		{"a stranger's retirement", retire("c", 1), percentiles.ErrNotOnRoster, false},
 		{"a refused Missing", func(c collector) error { return errorIn(c.Missing(unknown)) }, percentiles.ErrNotKept, false},
 		{"a refused Heard", func(c collector) error { return closing(c.Heard(unknown)) }, percentiles.ErrNotKept, false},
 		{"a refused Check", func(c collector) error { return errorIn(c.Check(unknown, usualTarget)) }, percentiles.ErrNotKept, false},

@@ -141,3 +141,24 @@ func makeReport(h *collectorHandle, name string, period int64, data []byte, repo
 	}
 	return attempt(func() status { return C.percentiles_try_Report_duplicate(nil, &vetted.value, report) })
 }
+
+// Retire takes a server that has been switched off out of the roster of period first, and of each
+// later one that's kept. It returns how many missing reports that wrote off. The server still owes
+// any earlier ones, and may be on the roster of a period that's opened afterwards. It stays on the
+// roster of a period that it has already reported for, and that report still counts.
+//
+// It refuses these, in this order: a period that isn't kept (ErrNotKept), a name that's on none of
+// those rosters (ErrNotOnRoster), and one that's the only name on any of them (ErrBadRoster).
+func (c *Collector) Retire(name string, first int64) (writtenOff int, err error) {
+	var result C.percentiles_IntOrProblem
+	err = c.edit(func(h *collectorHandle) status {
+		return C.percentiles_try_Collector_retire(nil, h, nameOf(name), C.int64_t(first), &result)
+	})
+	if err != nil {
+		return 0, err
+	}
+	if result.kind != C.percentiles_IntOrProblem_ok {
+		return 0, errorOf(C.percentiles_Problem(result.anon0[0]))
+	}
+	return int(*(*C.int64_t)(unsafe.Pointer(&result.anon0))), nil
+}

@@ -205,6 +205,7 @@ func TestAClosedCollectorRefusesCalls(t *testing.T) {
 	for _, c := range []*Collector{original, &copied, {}} {
 		expectError(t, c.Open(2, []string{"a"}), ErrClosed)
 		expectError(t, errorIn(c.Report("a", 1, sent(t, 1, ms))), ErrClosed)
+		expectError(t, errorIn(c.Retire("a", 1)), ErrClosed)
 		for _, err := range errorsAbout(c, Window{1, 1}) {
 			expectError(t, err, ErrClosed)
 		}

@@ -1,0 +1,117 @@
+package percentiles
+
+import (
+	"math"
+	"strings"
+	"testing"
+)
+
+func expectRetired(t *testing.T, c *Collector, name string, first int64, want int) {
+	t.Helper()
+	if got, err := c.Retire(name, first); got != want || err != nil {
+		t.Errorf("retiring %q from %d gave %d, %v, want %d", name, first, got, err, want)
+	}
+}
+
+func TestAServerThatWasSwitchedOff(t *testing.T) {
+	c, fast := collectorOf(t, 1, "a", "b", "c"), sent(t, 100, 10*ms)
+	expectError(t, c.Open(2, []string{"a", "b", "c"}), nil)
+	expectError(t, c.Open(3, []string{"a", "b", "c"}), nil)
+	for _, period := range []int64{1, 2, 3} {
+		expectAccepted(t, c, "a", period, fast)
+		expectAccepted(t, c, "b", period, fast)
+	}
+	expectAccepted(t, c, "c", 1, fast)
+	expectJudged(t, c, Window{1, 3}, Incomplete)
+	expectMissing(t, c, Window{1, 3}, Owed{2, "c"}, Owed{3, "c"})
+
+	expectRetired(t, c, "c", 2, 2)
+	expectJudged(t, c, Window{1, 3}, Met)
+	expectCount(t, must(c.Heard(Window{1, 3})), 700)
+	expectMissing(t, c, Window{1, 3})
+	expectSlowest(t, c, Window{1, 3}, 250*ms, Tally{"a", 300, 0, 0}, Tally{"b", 300, 0, 0}, Tally{"c", 100, 0, 0})
+	expectSlowest(t, c, Window{2, 3}, 250*ms, Tally{"a", 200, 0, 0}, Tally{"b", 200, 0, 0})
+	expectError(t, errorIn(c.HeardFrom(Window{2, 3}, "c")), ErrNotOnRoster)
+	expectError(t, errorIn(c.Report("c", 3, fast)), ErrNotOnRoster)
+}
+
+func TestARetiredServerStillOwesItsEarlierReports(t *testing.T) {
+	c := collectorOf(t, 1, "a", "b")
+	expectError(t, c.Open(2, []string{"a", "b"}), nil)
+	expectAccepted(t, c, "a", 1, sent(t, 100, 10*ms))
+	expectAccepted(t, c, "a", 2, sent(t, 100, 10*ms))
+	expectRetired(t, c, "b", 2, 1)
+	expectJudged(t, c, Window{2, 2}, Met)
+	expectJudged(t, c, Window{1, 2}, Incomplete)
+	expectMissing(t, c, Window{1, 2}, Owed{1, "b"})
+
+	expectAccepted(t, c, "b", 1, sent(t, 3, 900*ms))
+	expectCount(t, must(c.Heard(Window{1, 2})), 203)
+	expectJudged(t, c, Window{1, 2}, Missed)
+}
+
+func TestTheOthersStillOweTheirReports(t *testing.T) {
+	c, window := collectorOf(t, 1, "a", "b", "c"), Window{1, 1}
+	expectAccepted(t, c, "c", 1, sent(t, 100, 10*ms))
+	expectRetired(t, c, "a", 1, 1)
+	expectJudged(t, c, window, Incomplete)
+	expectMissing(t, c, window, Owed{1, "b"})
+	if !must(c.Report("c", 1, sent(t, 100, 10*ms))) {
+		t.Error("the same bytes weren't a repeat")
+	}
+	expectAccepted(t, c, "b", 1, sent(t, 0, 0))
+	expectJudged(t, c, window, Met)
+	expectCount(t, must(c.Heard(window)), 100)
+}
+
+func TestARetirementPassesOverGapsAndTheServerMayComeBack(t *testing.T) {
+	c := collectorOf(t, 1, "a", "b")
+	expectError(t, c.Open(2, []string{"a"}), nil)
+	expectError(t, c.Open(4, []string{"a", "b"}), nil)
+	expectRetired(t, c, "b", 1, 2)
+	expectError(t, c.Open(5, []string{"a", "b"}), nil)
+	expectMissing(t, c, Window{4, 5}, Owed{4, "a"}, Owed{5, "a"}, Owed{5, "b"})
+	expectError(t, errorIn(c.Report("b", 4, sent(t, 1, ms))), ErrNotOnRoster)
+	expectAccepted(t, c, "b", 5, sent(t, 1, ms))
+}
+
+func TestARetirementsFaultsAreCheckedInOrder(t *testing.T) {
+	c := must(NewCollector(1, 3))
+	for _, period := range []int64{1, 2, 4} {
+		expectError(t, c.Open(period, []string{"a", "b"}), nil)
+	}
+	expectError(t, c.Open(5, []string{"a"}), nil)
+	for _, first := range []int64{1, 3, 6, math.MinInt64} {
+		expectError(t, errorIn(c.Retire("b", first)), ErrNotKept)
+	}
+	expectError(t, errorIn(c.Retire("z", 1)), ErrNotKept)
+	expectError(t, errorIn(c.Retire("z", 2)), ErrNotOnRoster)
+	expectError(t, errorIn(c.Retire("", 2)), ErrNotOnRoster)
+	expectError(t, errorIn(c.Retire("b", 5)), ErrNotOnRoster)
+	expectError(t, errorIn(c.Retire("a", 2)), ErrBadRoster)
+	expectMissing(t, c, Window{2, 2}, Owed{2, "a"}, Owed{2, "b"})
+
+	expectRetired(t, c, "b", 2, 2)
+	expectError(t, errorIn(c.Retire("b", 2)), ErrNotOnRoster)
+	c.Close()
+	expectError(t, errorIn(c.Retire("a", 2)), ErrClosed)
+}
+
+func TestARetirementsNameAndPeriodArePassedOnExactly(t *testing.T) {
+	first, second := strings.Repeat("n", 299)+"1", strings.Repeat("n", 299)+"2"
+	c := collectorOf(t, math.MaxInt64, first, second)
+	expectRetired(t, c, first, math.MaxInt64, 1)
+	expectMissing(t, c, Window{math.MaxInt64, math.MaxInt64}, Owed{math.MaxInt64, second})
+}
+
+func TestRetiringASlowServerDoesNotHideWhatItReported(t *testing.T) {
+	c := collectorOf(t, 1, "a", "b")
+	expectError(t, c.Open(2, []string{"a", "b"}), nil)
+	expectAccepted(t, c, "a", 1, sent(t, 100, 10*ms))
+	expectAccepted(t, c, "a", 2, sent(t, 100, 10*ms))
+	expectAccepted(t, c, "b", 1, sent(t, 100, 900*ms))
+	expectRetired(t, c, "b", 1, 1)
+	expectJudged(t, c, Window{1, 2}, Missed)
+	expectSlowest(t, c, Window{1, 2}, 250*ms, Tally{"b", 100, 100, 100}, Tally{"a", 200, 0, 0})
+	expectRetired(t, c, "b", 1, 0)
+}
