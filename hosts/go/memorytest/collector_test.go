@@ -8,6 +8,7 @@ import (
 	"reflect"
 	"runtime"
 	"slices"
+	"strings"
 	"testing"
 	"time"
 
@@ -169,6 +170,23 @@ func TestANewCollectorTakesNoMemoryHoweverManyPeriodsItMayKeep(t *testing.T) {
 		}
 		return err
 	}), nil)
+}
+
+func TestRetiringNeedsNoMemoryAndFreesTheName(t *testing.T) {
+	long := strings.Repeat("n", 100_000)
+	atFirst := held()
+	c := must(percentiles.NewCollector(1, 2))
+	for period := range int64(2) {
+		expectError(t, c.Open(period, []string{"a", long}), nil)
+	}
+	before := held()
+	expectError(t, withAllocations(0, func() error { return errorIn(c.Retire(long, 0)) }), nil)
+	after := before - int64(2*len(long))
+	expectHeld(t, "after retiring", after)
+	expectError(t, withAllocations(0, func() error { return errorIn(c.Retire("a", 0)) }), percentiles.ErrBadRoster)
+	expectHeld(t, "after a refusal", after)
+	c.Close()
+	expectHeld(t, "after Close", atFirst)
 }
 
 func TestALongRunHoldsOnlyItsReports(t *testing.T) {

@@ -3,6 +3,7 @@ package percentiles
 import (
 	"errors"
 	"fmt"
+	"slices"
 	"sync"
 	"sync/atomic"
 	"testing"
@@ -11,7 +12,7 @@ import (
 
 // finishesWhileLocked is like finishesDuring, for a collector whose lock is held in one of its two ways.
 func finishesWhileLocked(t *testing.T, isChanging bool, call func(*Collector) error, wait time.Duration) bool {
-	c := collectorOf(t, 1, "a")
+	c := collectorOf(t, 1, "a", "b")
 	lock := c.lock.RLocker()
 	if isChanging {
 		lock = &c.lock
@@ -36,6 +37,7 @@ func TestACollectorsChangeWaitsForEveryOtherCall(t *testing.T) {
 	for name, change := range map[string]func(*Collector) error{
 		"Open":   func(c *Collector) error { return c.Open(2, []string{"a"}) },
 		"Report": func(c *Collector) error { return errorIn(c.Report("a", 1, message)) },
+		"Retire": func(c *Collector) error { return errorIn(c.Retire("a", 1)) },
 		"Close":  func(c *Collector) error { c.Close(); return nil },
 	} {
 		if finishesWhileLocked(t, false, change, briefly) || finishesWhileLocked(t, true, change, briefly) {
@@ -104,6 +106,60 @@ func TestRacingReportsAreEachAcceptedOnce(t *testing.T) {
 		t.Errorf("%d periods were opened, and %d reports accepted", opened.Load(), accepted.Load())
 	}
 	expectCount(t, must(c.Heard(Window{0, periods - 1})), periods*servers*100)
+}
+
+// Two goroutines retire a server while a third hands in its reports, and a fourth asks what's missing.
+func TestARacingReportIsEitherCountedOrWrittenOff(t *testing.T) {
+	const periods = 20
+	message, window := sent(t, 1, ms), Window{0, periods - 1}
+	for range 100 {
+		c := must(NewCollector(1, periods))
+		for period := range int64(periods) {
+			expectError(t, c.Open(period, []string{"a", "b"}), nil)
+		}
+
+		var accepted, writtenOff atomic.Int64
+		report := func() {
+			for period := range int64(periods) {
+				if _, err := c.Report("a", period, message); err == nil {
+					accepted.Add(1)
+				} else {
+					expectError(t, err, ErrNotOnRoster)
+				}
+			}
+		}
+		retire := func() {
+			count, err := c.Retire("a", 0)
+			if err != nil {
+				expectError(t, err, ErrNotOnRoster)
+			}
+			writtenOff.Add(int64(count))
+		}
+		ask := func() {
+			missing := must(c.Missing(window))
+			for period := range int64(periods) {
+				if !slices.Contains(missing, Owed{period, "b"}) {
+					t.Errorf("only %v were missing", missing)
+				}
+			}
+		}
+		var group sync.WaitGroup
+		for _, work := range []func(){report, retire, ask, retire} {
+			group.Add(1)
+			go func() { defer group.Done(); work() }()
+		}
+		group.Wait()
+
+		if accepted.Load()+writtenOff.Load() != periods {
+			t.Errorf("%d reports were accepted, and %d written off", accepted.Load(), writtenOff.Load())
+		}
+		expectCount(t, must(c.Heard(window)), accepted.Load())
+		missing := must(c.Missing(window))
+		if len(missing) != periods || slices.ContainsFunc(missing, func(owed Owed) bool { return owed.Name != "b" }) {
+			t.Errorf("in the end, %v were missing", missing)
+		}
+		c.Close()
+	}
 }
 
 func TestClosingACollectorWhileOthersAreCalling(t *testing.T) {

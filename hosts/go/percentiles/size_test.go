@@ -62,6 +62,25 @@ func TestALargeCollector(t *testing.T) {
 	}
 }
 
+func TestRetiringFromALargeCollector(t *testing.T) {
+	for periods, servers := range map[int]int{1: 200_000, 200_000: 2} {
+		c, roster := must(NewCollector(1, periods)), make([]string, servers)
+		for i := range roster {
+			roster[i] = fmt.Sprint(i)
+		}
+		for period := range int64(periods) {
+			expectError(t, c.Open(period, roster), nil)
+		}
+		start := time.Now()
+		expectRetired(t, c, "0", 0, periods)
+		t.Logf("%d periods of %d servers took %v", periods, servers, time.Since(start))
+		if missing := must(c.Missing(Window{0, int64(periods - 1)})); len(missing) != periods*(servers-1) {
+			t.Errorf("%d reports were missing", len(missing))
+		}
+		c.Close()
+	}
+}
+
 func TestAForgedLengthTakesNoMemory(t *testing.T) {
 	s := summaryOf(t, 1, 5)
 	data := must(s.Bytes())
