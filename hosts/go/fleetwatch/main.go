@@ -32,6 +32,7 @@ type minute struct {
 	garbled  int           // how many servers' summaries the network damages
 	retried  int           // how many servers send their summaries twice
 	late     int           // how many servers' summaries only come once the next minute has begun
+	gone     int           // how many servers the operator switches off before they report
 }
 
 var minutes = []minute{
@@ -40,6 +41,8 @@ var minutes = []minute{
 	{story: "two slow servers, one of them late", requests: 25_000, median: 40 * time.Millisecond, slow: 2, late: 1},
 	{story: "a bad link", requests: 25_000, median: 40 * time.Millisecond, garbled: 1},
 	{story: "no traffic"},
+	{story: "a server is switched off", requests: 25_000, median: 40 * time.Millisecond, gone: 1},
+	{story: "a smaller fleet", requests: 25_000, median: 40 * time.Millisecond},
 }
 
 func main() {
@@ -87,7 +90,8 @@ func run(out io.Writer) error {
 		delayed = nil
 
 		fmt.Fprintf(out, "\nminute %d: %s\n", period, now.story)
-		for i, server := range servers {
+		running := len(roster) - now.gone
+		for i, server := range servers[:running] {
 			if err := server.Record(now.traffic(random, i)); err != nil {
 				return err
 			}
@@ -111,6 +115,10 @@ func run(out io.Writer) error {
 		if err := judge(out, collector, percentiles.Window{First: period, Last: period}); err != nil {
 			return err
 		}
+		if err := retire(out, collector, roster[running:], period); err != nil {
+			return err
+		}
+		roster = roster[:running]
 	}
 
 	fmt.Fprintf(out, "\nthe last %d minutes\n", minutesKept)
@@ -145,6 +153,22 @@ func receiveLate(out io.Writer, collector *percentiles.Collector, late []message
 		fmt.Fprintf(out, "\nminute %d again: %s's report came late\n", m.period, m.server)
 		receive(out, collector, m)
 		if err := judge(out, collector, percentiles.Window{First: m.period, Last: m.period}); err != nil {
+			return err
+		}
+	}
+	return nil
+}
+
+// retire stops waiting for servers that the operator switched off, and judges their minute again.
+// Silence alone is no reason to retire one, since it may be an outage.
+func retire(out io.Writer, collector *percentiles.Collector, gone []string, period int64) error {
+	for _, server := range gone {
+		writtenOff, err := collector.Retire(server, period)
+		if err != nil {
+			return err
+		}
+		fmt.Fprintf(out, "\nminute %d again: %s is retired (reports written off: %d)\n", period, server, writtenOff)
+		if err := judge(out, collector, percentiles.Window{First: period, Last: period}); err != nil {
 			return err
 		}
 	}

@@ -29,6 +29,15 @@ func Example() {
 	// minute 5: no traffic
 	//   PAGE: no server reported a response
 	//
+	// minute 6: a server is switched off
+	//   PAGE: incomplete, with no report from web39 in minute 6
+	//
+	// minute 6 again: web39 is retired (reports written off: 1)
+	//   met: p99 is 162.5ms (161.5ms to 163.6ms)
+	//
+	// minute 7: a smaller fleet
+	//   met: p99 is 162.5ms (161.5ms to 163.6ms)
+	//
 	// the last 5 minutes
 	//   PAGE: incomplete, with no report from web00 in minute 4
 }
