@@ -201,6 +201,27 @@ pub spec fn is_filed(
 export fn Collector.retire(edit self, name: [u8], first: Int) -> Size fails Problem {
   claim terminates
   claim never allocates
+  claim if fails { identical(self, old self) }
+  claim @precision == old @precision and @keep == old @keep
+
+  spec before = (old self).periods()
+
+  claim if not (old self).keeps(first) {
+    fails :not_kept
+  } else if not any period in before { period.number >= first and period.lists(name) } {
+    fails :not_on_roster
+  } else if any period in before {
+    period.number >= first and period.lists(name) and period.seats.size == 1
+  } {
+    fails :bad_roster
+  } else {
+    succeeds
+  }
+
+  claim if succeeds { is_retired(before, @periods(), name, first) }
+  claim if succeeds {
+    result == before.count(period => period.number >= first and period.is_owed(name))
+  }
 
   from = @find(first)
   later = @periods()[from..]
@@ -213,6 +234,17 @@ export fn Collector.retire(edit self, name: [u8], first: Int) -> Size fails Prob
   }
 
   written_off
+}
+
+// Whether the only difference is that this name's unheard seats are gone, from period `first` on.
+pub spec fn is_retired(before: [Period], after: [Period], name: [u8], first: Int) -> Bool {
+  after.size == before.size and every at, period in before {
+    after[at].number == period.number
+      and identical(
+        after[at].seats,
+        if period.number >= first { period.seats_without(name) } else { period.seats },
+      )
+  }
 }
 
 // Whether the window runs forwards, and every number in it is kept.

@@ -48,6 +48,15 @@ pub spec fn Period.lists(self, name: [u8]) -> Bool {
   any seat in @seats { seat.name == name }
 }
 
+pub spec fn Period.is_owed(self, name: [u8]) -> Bool {
+  any seat in @seats { seat.name == name and seat.report is none }
+}
+
+// The seats that are left once this name's missing report is written off.
+pub spec fn Period.seats_without(self, name: [u8]) -> [Seat] {
+  @seats.filter(seat => seat.name != name or seat.report is not none)
+}
+
 pub spec fn Period.entries(self, only: [u8]?) -> [Entry] {
   @seats.flat_map(seat => seat.entries(only))
 }
@@ -65,6 +74,7 @@ pub fn Period.find(self, name: [u8]) -> Size fails Problem {
 
 pub fn Period.has(self, name: [u8]) -> Bool {
   proved require is_roster(@seats)
+  claim result == @lists(name)
 
   _ = @find(name) catch _ { return false }
   true
@@ -72,7 +82,10 @@ pub fn Period.has(self, name: [u8]) -> Bool {
 
 // Takes a name off the roster if its report is missing, and returns whether it did.
 pub fn Period.write_off(edit self, name: [u8]) -> Bool {
-  proved require is_roster(@seats)
+  proved require is_roster(@seats), @seats.size > 1 or not @lists(name)
+  claim result == (old self).is_owed(name)
+  claim @number == old @number and identical(@seats, (old self).seats_without(name))
+  claim is_roster(@seats)
 
   at = @find(name) catch _ { return false }
   if @seats[at].report is not none { return false }
