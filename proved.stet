@@ -1,9 +1,11 @@
 // The rules in NOTES.md, stated about the response times themselves, which a summary doesn't keep.
 
-part proved_windows, proofs/ranks, proofs/reports
+part proved_windows, proved_retiring, proofs/ranks, proofs/reports
 
 import ./buckets { Precision, Time }
-import ./collector { Collector, Window, entries_in, is_filed, is_in_order, is_listed }
+import ./collector {
+  Collector, Owed, Window, entries_in, is_filed, is_in_order, is_listed, is_retired,
+}
 import ./percentiles { Message, Percent, Problem, Summary, count_in, total_in, total_of }
 import ./periods { Name, Period, Roster, is_roster }
 import ./report { Report, is_report }

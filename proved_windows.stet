@@ -1,6 +1,7 @@
 // The rules in NOTES.md about a collector, stated about the response times themselves.
 //
-// A new collector has heard no times, opening a period adds none, and a report adds its own once.
+// A new collector has heard no times, opening a period adds none, a report adds its own once, and
+// retiring a server loses none.
 // So those laws say what a window has heard after any run of calls, and the rest say how it's
 // answered.
 
@@ -98,6 +99,26 @@ pub fn a_report_counts_once_in_each_window_that_has_it(
   collector.file(name, number, report.duplicate()) catch _ { return proof_only(false) }
   proof filing_adds_entries(before, collector.periods(), number, name, report, window, only)
   proof_only(has_heard(collector, window, only, if is_counted { earlier + times } else { earlier }))
+}
+
+pub fn retiring_a_server_changes_no_windows_times(
+  take collector: Collector,
+  window: Window,
+  only: [u8]?,
+  times: [Int],
+  name: [u8],
+  first: Int,
+) -> ProofOnly<Bool> {
+  proved require has_heard(collector, window, only, times)
+  claim result
+
+  spec before = collector.periods()
+  _ = collector.retire(name, first) catch _ {
+    return proof_only(has_heard(collector, window, only, times))
+  }
+
+  proof retiring_keeps_entries(before, collector.periods(), name, first, window, only)
+  proof_only(has_heard(collector, window, only, times))
 }
 
 // So whatever order the reports came in, the laws about a summary of those times hold of these.

@@ -96,6 +96,48 @@ proof fn filing_adds_entries(
   entries_around(after, at, window, only)
 }
 
+proof fn retiring_keeps_entries(
+  before: [Period],
+  after: [Period],
+  name: [u8],
+  first: Int,
+  window: Window,
+  only: [u8]?,
+) {
+  require is_retired(before, after, name, first)
+  claim entries_within(after, window, only) == entries_within(before, window, only)
+
+  if before.size > 0 {
+    last = before.size - 1
+    retiring_keeps_entries(before[..last], after[..last], name, first, window, only)
+    filter_flat_map(
+      before[last].seats,
+      seat => seat.name != name or seat.report is not none,
+      seat => seat.entries(only),
+    )
+    entries_around(before, last, window, only)
+    entries_around(after, last, window, only)
+  }
+}
+
+// The claim of `Collector.missing` has this list.
+spec fn owed_in(kept: [Period]) -> [Owed] {
+  kept.flat_map(period => {
+    period.seats
+      .filter(seat => seat.report is none)
+      .map(seat => Owed { period: period.number, name: seat.name })
+  })
+}
+
+proof fn only_what_is_owed_is_listed(kept: [Period], name: [u8], first: Int) {
+  require every period in kept { period.number < first or not period.is_owed(name) }
+  claim every owed in owed_in(kept) { owed.name != name or owed.period < first }
+
+  if kept.size > 0 {
+    only_what_is_owed_is_listed(kept[..kept.size - 1], name, first)
+  }
+}
+
 // These two count the responses in the chosen buckets that come before `end`.
 spec fn chosen_entries(entries: [Entry], end: Int, is_chosen: fn(Int) -> Bool) -> Int {
   entries.sum(entry => if entry.bucket < end and is_chosen(entry.bucket) { entry.count } else { 0 })
