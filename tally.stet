@@ -32,6 +32,8 @@ pub fn Tally.add(edit self, packet: Packet, limit: Int) fails Problem {
     invariant @heard == old @heard + total_of(packet.entries[..at])
     invariant @surely_over
       == old @surely_over + wholly_over(packet.precision, limit, packet.entries[..at])
+
+    // The prover can find this one, but the reader needs both counts.
     invariant @possibly_over
       == old @possibly_over + partly_over(packet.precision, limit, packet.entries[..at])
 

@@ -116,7 +116,6 @@ proof fn retiring_keeps_entries(
       seat => seat.entries(only),
     )
     entries_around(before, last, window, only)
-    entries_around(after, last, window, only)
   }
 }
 
