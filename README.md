@@ -78,6 +78,7 @@ A summary takes 30 KB of memory at 1%, and 3.3 MB at 0.01%, however much it hold
 ## The collector
 - **`Open`** starts a period, with a number above any opened before, and a roster of one or more distinct, nonempty names, which are compared by their bytes. Opening one period too many forgets the oldest.
 - **`Report`** takes a server's bytes for a period, however late and in any order. The same bytes again are a repeat, and change nothing. It refuses these, in this order: `ErrNotKept`, `ErrNotOnRoster`, bytes that an empty summary's `Merge` would refuse, and `ErrConflict` for different bytes from a server that was already heard. It can't tell who really sent them, so check that first.
+- **`Retire`** takes a server that was switched off out of the roster of a period, and of each later one that's kept, and returns how many missing reports it wrote off. The server still owes any earlier ones, and may come back on a new period's roster. **If it has already reported for one of those periods, it stays on that roster, and its report still counts.** `Retire` refuses these, in this order: `ErrNotKept`, `ErrNotOnRoster` for a name that's on none of those rosters, and `ErrBadRoster` if it's the only name on any of them. It needs no memory.
 - **A `Window`** runs from a first period to a last, inclusive. It's refused if it runs backwards, or if any number in it isn't kept, so number the periods without gaps if windows are to span them.
 
 | Ask a window | For |
@@ -89,7 +90,7 @@ A summary takes 30 KB of memory at 1%, and 3.3 MB at 0.01%, however much it hold
 
 A question that would add up more than 2^63 - 1 responses gives `ErrTooMany`. What's said above about goroutines, copies, closing and running out of memory goes for a collector too, except that its questions need memory while they run: a summary's worth (twice that for `Heard` and `HeardFrom`), a merge's, and room for any list that they return.
 
-A collector holds its reports' bytes, its rosters' names, and about 60 bytes more for each name and each period. Sixty periods of forty 2.7 KB reports take 6.7 MB, and a verdict on them all takes about 17 ms.
+A collector holds its reports' bytes, its rosters' names, and about 60 bytes more for each name and each period. A retired name is freed at once, and its 60 bytes when the period is forgotten. Sixty periods of forty 2.7 KB reports take 6.7 MB, and a verdict on them all takes about 17 ms.
 
 ## What's proved
 These hold for the Stet library, for every input. proved.stet states the first five about the recorded times themselves. Its last laws start from an error and each server's times, record and merge them as a daemon would, and compare the merged summary's answers with the sorted times.
@@ -102,10 +103,12 @@ These hold for the Stet library, for every input. proved.stet states the first f
 - A refused batch or summary changes nothing, and changing any one byte of a summary gets it refused. So does another format's tag.
 - No input makes the library panic or loop forever. It can still run out of memory, but not while it's editing a summary or a collector.
 
-These hold for a collector. proved_windows.stet states the first three about the times themselves, and the rest are claims in collector.stet.
+These hold for a collector. proved_windows.stet states the first three about the times themselves, proved_retiring.stet states the fourth, and the rest are claims in collector.stet.
 - A window is only called met, missed or too close when every report that it's owed has come, and met and missed are then true of its times. It's incomplete exactly if something is listed as missing.
-- A window's times, for everyone or for one name, are those of each accepted report once, whenever the reports came. Repeats, refusals and new periods don't change them while it's kept. What was heard is the summary of those times, and a complete window's verdict is that summary's.
+- A window's times, for everyone or for one name, are those of each accepted report once, whenever the reports came. Repeats, refusals, retirements and new periods don't change them while it's kept. What was heard is the summary of those times, and a complete window's verdict is that summary's.
 - The number of a server's heard responses that were really over the limit is between its two counts, which are exactly those whose whole bucket, and any of whose bucket, is over it. Each name on the window's rosters is listed once, in the order that `Slowest` promises.
+- Once a server is retired, it's never missing from that period or a later one, until a period is opened with its name. Retiring it never changes what another server owes, or what it owes for earlier periods.
+- A retirement takes a name off just those rosters, from its period on, where its report is missing, and returns how many they were. It's refused for exactly the three reasons above, with those errors and in that order, and then changes nothing.
 - An intact report of the same accuracy that's owed is always accepted, if its own count fits, and fills only its own server's place in its own period. A server's first report stands, and only the same bytes are a repeat. A report's faults are checked in the order above, though which error bad bytes get is only tested.
 - A period that's opened has exactly its roster's names, all of them owed, and only the oldest period is forgotten, when there's one too many. A number that doesn't rise and a bad roster are refused, and change nothing. That every good roster is accepted is only tested.
 - A window is answered exactly if it runs forwards and all of it is kept, unless the question is bad, has too many responses to add up, or asks for a verdict on none. What's missing is exactly what's owed, by period and then name.
@@ -115,11 +118,11 @@ The proofs stop at the library's C interface, where opening a period or handing 
 ## What's only tested
 `stet test --scripts` runs all of these.
 - **That the Go package passes numbers on exactly.** The tests have answers that change with one nanosecond of a time or a limit, or one millionth of a percent. Every percentage of six places is tried in the conversion from a float.
-- **Its locking, `Drain` and errors,** including which error each refusal gives, and goroutines that race to hand in the same reports.
-- **That a collector agrees with a model** that keeps every time, over drawn runs of periods, reports and questions (tests/collector_model.tests).
+- **Its locking, `Drain` and errors,** including which error each refusal gives, and goroutines that race to hand in the same reports, or to retire a server while it reports.
+- **That a collector agrees with a model** that keeps every time, over drawn runs of periods, reports, retirements and questions (tests/collector_model.tests).
 - **Memory** (hosts/go/memorytest). An allocator that counts shows that finished and refused calls leave nothing behind, that `Close` and the garbage collector free a summary or a collector, but not while a copy can still use it, and that a summary and a merge take what's said above, with a few forged lengths for the merge. It counts each call's scratch record too, and a collector's size over 1,000 periods. It also fails each allocation of every call in turn, which has to give `ErrAborted` and leave the summary or collector and the library's memory as they were.
 - **That a summary which is cut short or added to is refused.** Damage to several bytes has about one chance in four billion of passing the checksum.
-- **That fleetwatch's verdict is true of the whole fleet,** and that it pages for a missed target, even if messages are damaged, lost or repeated.
+- **That fleetwatch's verdict is true of the whole fleet,** and that it pages for a missed target, even if messages are damaged, lost or repeated. One run shows it paging about a server that has gone, retiring it and getting a verdict.
 - **That the format stays the same from one build to the next.** tests/other_builds.tests has the first build's messages, which this one has to send for the same times, and read as the same percentiles.
 
 The speeds above were measured by hand, and a test only checks that a verdict on sixty periods takes under a second.

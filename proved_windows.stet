@@ -1,9 +1,8 @@
 // The rules in NOTES.md about a collector, stated about the response times themselves.
 //
 // A new collector has heard no times, opening a period adds none, a report adds its own once, and
-// retiring a server loses none.
-// So those laws say what a window has heard after any run of calls, and the rest say how it's
-// answered.
+// retiring a server loses none. So those laws say what a window has heard after any run of calls,
+// and the rest say how it's answered.
 
 part of proved
 
