@@ -93,27 +93,37 @@ A question that would add up more than 2^63 - 1 responses gives `ErrTooMany`. Wh
 A collector holds its reports' bytes, its rosters' names, and about 60 bytes more for each name and each period. A retired name is freed at once, and its 60 bytes when the period is forgotten. Sixty periods of forty 2.7 KB reports take 6.7 MB, and a verdict on them all takes about 17 ms.
 
 ## What's proved
-These hold for the Stet library, for every input. proved.stet states the first five about the recorded times themselves. Its last laws start from an error and each server's times, record and merge them as a daemon would, and compare the merged summary's answers with the sorted times.
-- Every percentile is within the error that was asked for, and both it and the true one are between the estimate's bounds, which are at most twice the error apart. Any times have exactly one true percentile, which is the one that sorting them gives.
+These hold for every input to the Stet library. The Go package that calls it is only tested.
+
+A summary counts times in *buckets*, each of which is a narrow range of times. The *true* percentile is the one that sorting all the times would give.
+
+**Summaries** (proved.stet, percentiles.stet and wire.stet)
+- Every percentile is within the error that you asked for. Both it and the true one are from `AtLeast` to `AtMost`, which are at most twice the error apart.
 - A target that's called met was met, and one that's called missed was missed. It's only too close to call if the limit is in the same bucket as the true percentile, and so within twice the error of it.
-- Recording a batch, or merging a summary's bytes, counts each time exactly once. The count is the number of those times, and clearing a summary forgets them all.
+- Recording a batch, or merging a summary's bytes, counts each of its times exactly once. Clearing a summary forgets them all.
 - Summaries of the same times at the same accuracy are identical, whatever order of records and merges made them.
-- Valid errors, batches and questions are always accepted, and so are bytes from a summary of the same accuracy, unless the count would pass 2^63 - 1. A question needs a summary with some times in it.
+- A valid error or batch is always accepted, and so are bytes from a summary of the same accuracy, unless the count would pass 2^63 - 1. A valid question is always answered, unless the summary is empty.
 - A summary has the coarsest buckets that keep it within its error.
-- A refused batch or summary changes nothing, and changing any one byte of a summary gets it refused. So does another format's tag.
-- No input makes the library panic or loop forever. It can still run out of memory, but not while it's editing a summary or a collector.
+- A refused batch or summary changes nothing. Bytes are refused if any one of them was changed, or if they have another format's tag.
 
-These hold for a collector. proved_windows.stet states the first three about the times themselves, proved_retiring.stet states the fourth, and the rest are claims in collector.stet.
-- A window is only called met, missed or too close when every report that it's owed has come, and met and missed are then true of its times. It's incomplete exactly if something is listed as missing.
-- A window's times, for everyone or for one name, are those of each accepted report once, whenever the reports came. Repeats, refusals, retirements and new periods don't change them while it's kept. What was heard is the summary of those times, and a complete window's verdict is that summary's.
-- The number of a server's heard responses that were really over the limit is between its two counts, which are exactly those whose whole bucket, and any of whose bucket, is over it. Each name on the window's rosters is listed once, in the order that `Slowest` promises.
-- Once a server is retired, it's never missing from that period or a later one, until a period is opened with its name. Retiring it never changes what another server owes, or what it owes for earlier periods.
+**A collector's periods and reports** (collector.stet and proved_retiring.stet)
+- A new period is owed a report by exactly the names on its roster. Only the oldest period is forgotten, and only when there's one too many. A number that doesn't rise and a bad roster are refused, and change nothing. That every good roster is accepted is only tested.
+- An intact report of the same accuracy is always accepted if it's owed, unless it has more than 2^63 - 1 responses. It counts only for its own server and period.
+- A server's first report for a period stands, and only the same bytes are a repeat. A report's faults are checked in the order above, though which error bad bytes get is only tested.
 - A retirement takes a name off just those rosters, from its period on, where its report is missing, and returns how many they were. It's refused for exactly the three reasons above, with those errors and in that order, and then changes nothing.
-- An intact report of the same accuracy that's owed is always accepted, if its own count fits, and fills only its own server's place in its own period. A server's first report stands, and only the same bytes are a repeat. A report's faults are checked in the order above, though which error bad bytes get is only tested.
-- A period that's opened has exactly its roster's names, all of them owed, and only the oldest period is forgotten, when there's one too many. A number that doesn't rise and a bad roster are refused, and change nothing. That every good roster is accepted is only tested.
-- A window is answered exactly if it runs forwards and all of it is kept, unless the question is bad, has too many responses to add up, or asks for a verdict on none. What's missing is exactly what's owed, by period and then name.
+- Once a server is retired, it's never missing from that period or a later one, until a period is opened with its name. Retiring it never changes what another server owes, or what it owes for earlier periods.
 
-The proofs stop at the library's C interface, where opening a period or handing in a report takes several calls, which the Go package has to make in the right order. They trust Stet's compiler, the C that it generates, and the claims of its standard library, which has the encoding and the checksum. The laws that sort the times cover up to 2^48 of them, which is the most that a list can hold.
+**A collector's answers** (collector.stet and proved_windows.stet)
+- A window's times, for everyone or for one name, are those of each accepted report once, whenever the reports came. Repeats, refusals, retirements and new periods don't change them while the window is kept. `Heard` and `HeardFrom` give the summary of those times.
+- `Missing` lists exactly what's owed, by period and then name. A window is incomplete exactly if something is on that list.
+- A window with nothing missing gets its summary's verdict, so met and missed are true of the reports that were accepted. **A report that `Retire` wrote off isn't among them, and is refused if it comes later.** So retiring a server too soon can turn what would have been missed into met.
+- `Slowest` lists each name on the window's rosters once, by `SurelyOver` and then `PossiblyOver`, highest first, and then by name. The number of its heard responses that were really over the limit is between those two counts. They differ only by responses in the limit's own bucket.
+- A valid question is answered exactly if its window runs forwards and all of it is kept. The exceptions are too many responses to add up, and a verdict on a complete window that has none.
+
+**Both**
+- No input makes the library panic or loop forever. It can still run out of memory, but not while it's changing a summary or a collector.
+
+The proofs stop at the library's C interface. There, merging, opening a period and handing in a report each take several calls, which the Go package has to make in the right order. The proofs trust Stet's compiler, the C that it generates, and the claims of its standard library, which has the encoding and the checksum. Those that compare an answer with the sorted times cover up to 2^48 times, which is the most that a list can hold.
 
 ## What's only tested
 `stet test --scripts` runs all of these.
