@@ -199,6 +199,23 @@ test "a bad target is refused before a window is called incomplete, and silence 
   expect collector.verdict(1, 1) fails :empty
 }
 
+test "a target that was written as a fraction is refused, for a summary and for a window" {
+  summary = summary_of(List.filled(99, 900 * ms) + [10 * ms])
+  fraction: Percent = each(0.99, 0.999, 1)
+  target: Percent = each(1.000001, 99)
+  expect summary.check(fraction, 250 * ms) fails :bad_percent
+  expect summary.check(target, 250 * ms) == :missed
+  expect summary.percentile(0.99).time == 10_027_007
+
+  var collector = Collector(1, 5)
+  collector.open_with(1, ["a"])
+  expect collector.check(span(1, 1), fraction, 250 * ms) fails :bad_percent
+  expect collector.check(span(1, 1), target, 250 * ms) == :incomplete
+  collector.hand_in("a", 1, summary.to_bytes())
+  expect collector.check(span(1, 1), fraction, 250 * ms) fails :bad_percent
+  expect collector.check(span(1, 1), target, 250 * ms) == :missed
+}
+
 test "a window can be added up to the last count, and no further" {
   var collector = Collector(1, 5)
   collector.open_with(1, ["a", "b", "c", "d"])
