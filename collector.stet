@@ -375,10 +375,11 @@ pub spec fn Collector.is_complete(self, window: Window) -> Bool {
 // Judges a target as a summary of the window would, unless a report is missing.
 export fn Collector.check(self, window: Window, percent: Percent, limit: Int) -> Verdict
     fails Problem {
-  spec is_fair = 0 < percent <= 100 and limit >= 0 and @covers(window)
+  spec is_fair = 1 < percent <= 100 and limit >= 0 and @covers(window)
 
   claim terminates
   claim if not is_fair { fails }
+  claim if percent <= 1 { fails :bad_percent }
   claim if is_fair and not @is_complete(window) { succeeds and result == :incomplete }
   claim if is_fair and @is_complete(window) {
     succeeds == (0 < total_of(entries_in(@within(window), none)) <= Int.max_value())

@@ -229,7 +229,8 @@ pub fn Summary.percentile_bucket(self, percent: Percent) -> Size {
 // Judges the target that at least `percent` of responses take no longer than `limit` nanoseconds.
 export fn Summary.check(self, percent: Percent, limit: Int) -> Verdict fails Problem {
   claim terminates
-  claim succeeds == (0 < percent <= whole and limit >= 0 and @total > 0)
+  claim succeeds == (1 < percent <= whole and limit >= 0 and @total > 0)
+  claim if percent <= 1 { fails :bad_percent }
   claim if succeeds { result != :incomplete }
 
   vet_target(percent, limit)

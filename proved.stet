@@ -154,7 +154,7 @@ pub proof fn a_verdict_is_never_wrong(
   percent: Percent,
   limit: Int,
 ) {
-  require summarizes(summary, times), times.size > 0, 0 < percent <= whole, limit >= 0
+  require summarizes(summary, times), times.size > 0, 1 < percent <= whole, limit >= 0
   claim if summary.check(percent, limit) == :met { meets(times, percent, limit) }
   claim if summary.check(percent, limit) == :missed { not meets(times, percent, limit) }
 
@@ -162,6 +162,21 @@ pub proof fn a_verdict_is_never_wrong(
   counts_at_edges(summary, times, bucket)
   count_grows(times, buckets.highest(summary.precision, bucket), limit)
   count_grows(times, limit, buckets.lowest(summary.precision, bucket) - 1)
+}
+
+// However a target is written, it's never met if 99 responses in 100 were over its limit.
+pub proof fn no_target_hides_an_outage(
+  summary: Summary,
+  times: [Int],
+  percent: Percent,
+  limit: Int,
+) {
+  require summarizes(summary, times), count_up_to(times, limit) * 100 <= times.size
+  claim if summary.check(percent, limit) returns verdict { verdict != :met }
+
+  if summary.check(percent, limit) returns _ {
+    a_verdict_is_never_wrong(summary, times, percent, limit)
+  }
 }
 
 // A target is only too close to call if the true percentile is in the same bucket as both the limit
@@ -173,7 +188,7 @@ pub proof fn a_verdict_is_given_if_it_can_be(
   limit: Int,
   truth: Int,
 ) {
-  require summarizes(summary, times), 0 < percent <= whole, limit >= 0
+  require summarizes(summary, times), 1 < percent <= whole, limit >= 0
   require is_percentile(times, percent, truth)
   claim if summary.check(percent, limit) == :too_close {
     limit < Int.max_value()
@@ -264,7 +279,7 @@ pub proof fn a_fleets_verdict_can_be_trusted(
   limit: Int,
 ) {
   require is_acceptable(error, all_of(servers)), 0 < all_of(servers).size <= Size.max_items()
-  require 0 < percent <= 100, limit >= 0
+  require 1 < percent <= 100, limit >= 0
 
   spec truth = nearest_rank(all_of(servers), percent)
 
