@@ -21,7 +21,7 @@
 
 ## Other rules
 - A summary uses the coarsest buckets that keep it within its error, so its real error is a power of two: asking for 1% gives 1/128. Two summaries merge if their errors lead to the same buckets, as 1% and 1.5% do.
-- A target of 0%, or with a negative limit, is refused. The 0th percentile is the fastest response.
+- A target with a negative limit is refused. The 0th percentile is the fastest response.
 - A percentage with a seventh decimal place is refused, and not rounded. Only a float's own rounding is forgiven, up to one part in 10^15, so `0.07 * 100` means 7.
 - A `Summary` that the package didn't make counts as closed, and so does such a `Collector`. A nil pointer to either panics, as is usual in Go.
 - Intact bytes in another version of the format give `ErrUnknownFormat`, and not `ErrDamaged`.

@@ -63,7 +63,7 @@ func check(err error) {
 ```
 
 ## What to know
-- **Percentages are out of 100,** with up to six decimal places. Write 99.9 and not 0.999. The error may be from 0.01 to 100.
+- **Percentages are out of 100,** with up to six decimal places. Write 99.9 and not 0.999. A target of 1% or less gives `ErrBadPercent`, but a percentile may be from 0 to 100. The error may be from 0.01 to 100.
 - **A percentile is the nearest rank:** the shortest recorded time that at least that share of the times don't exceed. A response that takes exactly a target's limit is within it.
 - **Zero and extreme times** are counted like any other, up to the longest `time.Duration`, and zero comes back exactly. A negative time gets its whole batch refused.
 - **An empty summary** gives `ErrEmpty`, and never `Met`.

@@ -246,9 +246,10 @@ export fn Summary.check(self, percent: Percent, limit: Int) -> Verdict fails Pro
   }
 }
 
-// A target of 0% is refused, since it's met whatever happens, and so can only be a mistake.
+// A target of 1% or less is refused. It's surely a fraction, such as 0.99 for 99%, and even an
+// outage would meet it.
 pub fn vet_target(percent: Percent, limit: Int) fails Problem {
-  if percent <= 0 { fail :bad_percent }
+  if percent <= 1 { fail :bad_percent }
   if limit < 0 { fail :negative_limit }
   if percent > whole { fail :bad_percent }
 }

@@ -119,6 +119,11 @@ test "a verdict agrees with the times themselves" (samples: Samples, asked: Hund
   times = times_of(samples)
   truth = true_percentile(times, asked)
   limit = truth.saturating_add(each(-truth / 40, -truth / 200, -min(truth, 1), 0, truth / 40))
+  if asked <= 100 {
+    expect summary_of(times).check(percent_of(asked), limit) fails :bad_percent
+    return
+  }
+
   is_met = times.count(time => time <= limit) * 10_000 >= asked * times.size
   match summary_of(times).check(percent_of(asked), limit) {
     :met => expect is_met

@@ -11,7 +11,7 @@ import (
 // A call that returns one of these errors has changed nothing.
 var (
 	ErrBadError          = errors.New("percentiles: the relative error must be from 0.01% to 100%, with at most 6 decimal places")
-	ErrBadPercent        = errors.New("percentiles: the percentage must be from 0 to 100 (above 0 in a target), with at most 6 decimal places")
+	ErrBadPercent        = errors.New("percentiles: the percentage must be from 0 to 100 (above 1 in a target), with at most 6 decimal places")
 	ErrNegativeTime      = errors.New("percentiles: the batch has a negative time")
 	ErrNegativeLimit     = errors.New("percentiles: the target's limit is negative")
 	ErrEmpty             = errors.New("percentiles: the summary has no response times")

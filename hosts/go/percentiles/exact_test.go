@@ -69,7 +69,7 @@ func TestOneResponseInAHundredMillionChangesTheVerdict(t *testing.T) {
 	const total, fast, slow = 100_000_000, 10, 100
 	// Each response is a millionth of a percent of the total.
 	for percent, needed := range map[float64]int64{
-		0.000001: 1, 0.99: 990_000, 1: 1_000_000, 33.333333: 33_333_333, 50: 50_000_000,
+		0.000001: 1, 0.99: 990_000, 1: 1_000_000, 1.000001: 1_000_001, 33.333333: 33_333_333, 50: 50_000_000,
 		66.666667: 66_666_667, 99: 99_000_000, 99.9: 99_900_000, 99.99: 99_990_000,
 		99.999999: 99_999_999, 100: total,
 	} {
@@ -80,7 +80,11 @@ func TestOneResponseInAHundredMillionChangesTheVerdict(t *testing.T) {
 		}{{needed, Met, fast}, {needed - 1, Missed, slow}} {
 			s := repeated(t, fast, want.fastCount)
 			expectError(t, s.Merge(must(repeated(t, slow, total-want.fastCount).Bytes())), nil)
-			expectVerdict(t, s, Target{Percent: percent, Limit: fast}, want.verdict)
+			if target := (Target{Percent: percent, Limit: fast}); percent > 1 {
+				expectVerdict(t, s, target, want.verdict)
+			} else {
+				expectError(t, errorIn(s.Check(target)), ErrBadPercent)
+			}
 			if got := must(s.Percentile(percent)).Time; got != want.percentile {
 				t.Errorf("with %d fast responses, percentile %v is %v", want.fastCount, percent, got)
 			}

@@ -20,7 +20,8 @@ type Estimate struct {
 	Time, AtLeast, AtMost time.Duration
 }
 
-// A Target says that at least Percent of responses should take no longer than Limit.
+// A Target says that at least Percent of responses should take no longer than Limit. Percent has to
+// be above 1, so that a fraction such as 0.99 is refused.
 type Target struct {
 	Percent float64
 	Limit   time.Duration
