@@ -130,6 +130,23 @@ test "a report's faults are checked in order, and change nothing" {
   expect collector.contents() == before
 }
 
+test "an early report is told apart from one that's too late, and can be handed in again" {
+  var collector = Collector(1, 3)
+  fast = sent(100, 10 * ms)
+  expect collector.hand_in("a", 0, fast) fails :not_open_yet
+  expect collector.hand_in("a", -1, fast) fails :not_kept
+
+  for number in [1, 2, 4, 5] { collector.open_with(number, ["a"]) }
+  expect collector.hand_in("a", each(1, 3), fast) fails :not_kept
+  expect collector.hand_in("a", each(6, Int.max_value()), fast) fails :not_open_yet
+  expect collector.hand_in("z", 6, damaged(fast)) fails :not_open_yet
+  expect collector.owed(5, 6) fails :not_kept
+  expect collector.retire("a", 6) fails :not_kept
+
+  collector.open_with(6, ["a"])
+  expect not collector.hand_in("a", 6, fast)
+}
+
 test "other bytes for the same counts aren't a repeat" {
   var collector = Collector(1, 5)
   collector.open_with(1, ["a"])

@@ -52,6 +52,8 @@ pub type Problem =
   | not_on_roster
   // The server was already heard for that period, with different bytes.
   | conflict
+  // The report is for a period that could still be opened.
+  | not_open_yet
 
 // A percentile, in nanoseconds. `time` is within the summary's error of the true percentile, which
 // is certain to be from `at_least` to `at_most`.

@@ -25,6 +25,7 @@ var (
 	ErrBadPeriod      = errors.New("percentiles: a period's number must be 0 or more, and above any opened before")
 	ErrBadRoster      = errors.New("percentiles: a roster must have one or more distinct, nonempty names")
 	ErrNotKept        = errors.New("percentiles: the period was never opened, or has been forgotten")
+	ErrNotOpenYet     = errors.New("percentiles: the report's period is not open yet")
 	ErrBackwardWindow = errors.New("percentiles: the window runs backwards")
 	ErrNotOnRoster    = errors.New("percentiles: the name isn't on the roster")
 	ErrConflict       = errors.New("percentiles: the server already sent a different report for the period")
@@ -61,6 +62,8 @@ func errorOf(problem C.percentiles_Problem) error {
 		return ErrBadRoster
 	case C.percentiles_Problem_not_kept:
 		return ErrNotKept
+	case C.percentiles_Problem_not_open_yet:
+		return ErrNotOpenYet
 	case C.percentiles_Problem_backward_window:
 		return ErrBackwardWindow
 	case C.percentiles_Problem_not_on_roster:
