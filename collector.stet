@@ -61,6 +61,10 @@ pub spec fn Collector.keeps(self, number: Int) -> Bool {
   any period in @periods() { period.number == number }
 }
 
+pub spec fn Collector.could_open(self, number: Int) -> Bool {
+  number >= 0 and every period in @periods() { period.number < number }
+}
+
 // Returns the memory that the next `open` needs.
 export fn Collector.room(self) -> Room {
   claim terminates
@@ -80,7 +84,7 @@ export fn Collector.open(edit self, number: Int, take roster: Roster, take room:
 
   spec before = (old self).periods()
 
-  claim (fails :bad_period) == (number < 0 or any period in before { period.number >= number })
+  claim (fails :bad_period) == not (old self).could_open(number)
   claim if succeeds {
     @periods().size == min(before.size + 1, @keep)
       and identical(@periods()[..@periods().size - 1], before[before.size + 1 - @periods().size..])
@@ -119,7 +123,10 @@ fn Collector.find(self, number: Int) -> Size fails Problem {
 // That takes memory, so it's a separate call, which edits nothing.
 export fn Collector.vet(self, name: [u8], number: Int, data: [u8]) -> Report? fails Problem {
   claim terminates
-  claim if not @keeps(number) { fails :not_kept }
+
+  // A host is told to try again exactly if `open` would take the number.
+  claim (fails :not_open_yet) == @could_open(number)
+  claim if not @keeps(number) and not @could_open(number) { fails :not_kept }
   claim every period in @periods() {
     if period.number == number and not period.lists(name) { fails :not_on_roster }
   }

@@ -30,13 +30,18 @@ fn Model.roster(self, number: Int) -> List<Text> fails Problem {
   period.roster
 }
 
+fn Model.could_open(self, number: Int) -> Bool {
+  number >= 0 and @opened.all(it => it.number < number)
+}
+
 fn Model.open(edit self, number: Int, roster: [Text]) fails Problem {
-  if number < 0 or @opened.any(it => it.number >= number) { fail :bad_period }
+  if not @could_open(number) { fail :bad_period }
   if roster.is_empty() or roster.has("") or Set.of(roster).size < roster.size { fail :bad_roster }
   @opened.push(Opened { number, roster })
 }
 
 fn Model.hand_in(edit self, report: Accepted, is_damaged: Bool) -> Bool fails Problem {
+  if @could_open(report.number) { fail :not_open_yet }
   if not @roster(report.number).has(report.name) { fail :not_on_roster }
   if is_damaged { fail :damaged }
   for earlier in @accepted {
