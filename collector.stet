@@ -65,6 +65,13 @@ pub spec fn Collector.could_open(self, number: Int) -> Bool {
   number >= 0 and every period in @periods() { period.number < number }
 }
 
+fn Collector.is_to_come(self, number: Int) -> Bool {
+  claim result == @could_open(number)
+
+  newest = @periods().last() else return number >= 0
+  number > newest.number
+}
+
 // Returns the memory that the next `open` needs.
 export fn Collector.room(self) -> Room {
   claim terminates
@@ -98,10 +105,7 @@ export fn Collector.open(edit self, number: Int, take roster: Roster, take room:
       and every seat in opened.seats { seat.report is none }
   }
 
-  if number < 0 or (@periods().last() is some(newest) and number <= newest.number) {
-    fail :bad_period
-  }
-
+  if not @is_to_come(number) { fail :bad_period }
   @queue.push(Period { number, seats: roster.into_seats() }, room)
   if @queue.items().size > @keep { @queue.forget_oldest() }
 }
@@ -148,6 +152,7 @@ export fn Collector.vet(self, name: [u8], number: Int, data: [u8]) -> Report? fa
     }
   }
 
+  if @is_to_come(number) { fail :not_open_yet }
   period = @periods()[@find(number)]
   seat = period.seats[period.find(name)]
   report = Report.read(data, @precision)

@@ -119,7 +119,8 @@ test "a report's faults are checked in order, and change nothing" {
   collector.hand_in("a", 1, first)
   before = collector.contents()
 
-  expect collector.hand_in("c", 2, damaged(first)) fails :not_kept
+  expect collector.hand_in("c", 2, damaged(first)) fails :not_open_yet
+  expect collector.hand_in("c", 0, damaged(first)) fails :not_kept
   expect collector.hand_in(each("", "aa", "c"), 1, damaged(first)) fails :not_on_roster
   name = each("a", "b")
   expect collector.hand_in(name, 1, damaged(first)) fails :damaged

@@ -90,7 +90,8 @@ func everyCollectorCall(t *testing.T, message []byte) []collectorCall {
 		{"an old period", open(2, "a"), percentiles.ErrBadPeriod, false},
 		{"a name twice", open(3, "a", "b", "a"), percentiles.ErrBadRoster, false},
 		{"an empty name", open(3, "a", ""), percentiles.ErrBadRoster, false},
-		{"an early report", report("a", 3, message), percentiles.ErrNotKept, false},
+		{"an early report", report("a", 3, message), percentiles.ErrNotOpenYet, false},
+		{"a report that's too late", report("a", 0, message), percentiles.ErrNotKept, false},
 		{"a stranger's report", report("c", 2, message), percentiles.ErrNotOnRoster, false},
 		{"a damaged report", report("b", 2, cutShort), percentiles.ErrDamaged, false},
 		{"another accuracy", report("b", 2, must(summaryOf(t, 5, spread(10)).Bytes())), percentiles.ErrDifferentAccuracy, false},

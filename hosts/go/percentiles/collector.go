@@ -96,9 +96,10 @@ var errRepeat = errors.New("repeat")
 // Report hands in a server's summary for a period, as its bytes. Reports may come late and in any
 // order. The same bytes again are a repeat, which succeeds and changes nothing.
 //
-// It refuses these, in this order: a period that isn't kept (ErrNotKept), a name that's not on its
-// roster (ErrNotOnRoster), bytes that an empty summary's Merge would refuse, and different bytes
-// from a server that was already heard for the period (ErrConflict).
+// It refuses these, in this order: a period that could still be opened (ErrNotOpenYet), any other
+// that isn't kept (ErrNotKept), a name that's not on its roster (ErrNotOnRoster), bytes that an empty
+// summary's Merge would refuse, and different bytes from a server that was already heard for the
+// period (ErrConflict). After ErrNotOpenYet, hand the report in again once its period is open.
 func (c *Collector) Report(name string, period int64, data []byte) (isRepeat bool, err error) {
 	var report C.percentiles_Report
 	var result C.percentiles_NothingOrProblem

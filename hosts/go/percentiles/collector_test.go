@@ -73,7 +73,8 @@ func TestNamesAreComparedByTheirBytes(t *testing.T) {
 func TestAReportsFaultsAreCheckedInOrder(t *testing.T) {
 	c, first := collectorOf(t, 1, "a"), sent(t, 1, ms)
 	expectAccepted(t, c, "a", 1, first)
-	expectError(t, errorIn(c.Report("b", 2, nil)), ErrNotKept)
+	expectError(t, errorIn(c.Report("b", 2, nil)), ErrNotOpenYet)
+	expectError(t, errorIn(c.Report("b", 0, nil)), ErrNotKept)
 	expectError(t, errorIn(c.Report("b", 1, nil)), ErrNotOnRoster)
 	expectError(t, errorIn(c.Report("a", 1, nil)), ErrDamaged)
 	expectError(t, errorIn(c.Report("a", 1, withChecksum([]byte("RTP2")))), ErrUnknownFormat)

@@ -97,8 +97,10 @@ func TestOnlyTheNewestPeriodsAreKept(t *testing.T) {
 			expectError(t, err, want)
 		}
 	}
-	for _, period := range []int64{1, 3, 6} {
-		expectError(t, errorIn(c.Report("a", period, one)), ErrNotKept)
+	for period, want := range map[int64]error{
+		-1: ErrNotKept, 1: ErrNotKept, 3: ErrNotKept, 6: ErrNotOpenYet, math.MaxInt64: ErrNotOpenYet,
+	} {
+		expectError(t, errorIn(c.Report("a", period, one)), want)
 	}
 	expectError(t, c.Open(5, []string{"a"}), ErrBadPeriod)
 	expectError(t, c.Open(3, []string{"a"}), ErrBadPeriod)
