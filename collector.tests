@@ -368,11 +368,23 @@ test "retiring a server can't hide the slow responses that it has already report
   expect collector.retire("b", 1) == 0
 }
 
-test "a roster's only name can't be retired, even once it has reported" {
+test "a roster's only name can be retired once it has reported" {
+  var collector = Collector(1, 5)
+  collector.open_with(1, ["a", "b"])
+  collector.open_with(2, ["b"])
+  collector.hand_in("a", 1, sent(100, 10 * ms))
+  expect collector.retire("b", 1) fails :bad_roster
+
+  collector.hand_in("b", 2, sent(3, 900 * ms))
+  expect collector.retire("b", 1) == 1
+  expect collector.verdict(1, 1) == :met and collector.heard(span(1, 1)).count() == 100
+  expect collector.verdict(1, 2) == :missed and collector.heard(span(1, 2)).count() == 103
+}
+
+test "a server can be retired from a period in which it reported alone" {
   var collector = Collector(1, 5)
   collector.open_with(1, ["a"])
   collector.hand_in("a", 1, sent(1, 10 * ms))
   collector.open_with(2, ["a", "b"])
-  expect collector.retire("a", 1) fails :bad_roster
-  expect collector.retire("a", 2) == 1
+  expect collector.retire("a", each(1, 2)) == 1
 }
