@@ -223,7 +223,7 @@ export fn Collector.retire(edit self, name: [u8], first: Int) -> Size fails Prob
   } else if not any period in before { period.number >= first and period.lists(name) } {
     fails :not_on_roster
   } else if any period in before {
-    period.number >= first and period.lists(name) and period.seats.size == 1
+    period.number >= first and period.seats_without(name).size == 0
   } {
     fails :bad_roster
   } else {

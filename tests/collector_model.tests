@@ -63,14 +63,16 @@ fn Model.retire(edit self, name: Str, first: Int) -> Size fails Problem {
   _ = @roster(first)
   listing = @opened.filter(it => it.number >= first and it.roster.any(other => other == name))
   if listing.is_empty() { fail :not_on_roster }
-  if listing.any(it => it.roster.all(other => other == name)) { fail :bad_roster }
 
   // An accepted report has to go on counting (rule 10 in NOTES.md).
   unheard = listing.map(it => it.number).filter(number => not @has_heard(number, name))
-  for edit period in @opened {
+  var after = @opened
+  for edit period in after {
     if unheard.has(period.number) { period.roster.retain(other => other != name) }
   }
 
+  if after.any(it => it.roster.is_empty()) { fail :bad_roster }
+  @opened = after
   unheard.size
 }
 
