@@ -32,6 +32,5 @@
 - Who is slow adds up each server by itself, so it's only refused as too many if one server's responses pass 2^63 - 1.
 - Reports are compared by their bytes, so other bytes for the same counts are a conflict.
 - A report whose own counts pass 2^63 - 1 is refused with `ErrTooMany`, and its server stays missing.
-- Retiring a server that's the only name on one of those rosters is refused as a bad roster, even if it has reported there.
-- Retiring a server that has reported for all of those periods succeeds, and writes off nothing.
+- Retiring a server that has reported for every period from the first one on succeeds, and writes off nothing.
 - fleetwatch pages as soon as a server is unheard, and judges the period again if its report comes late or it's retired. It only retires a server that it's told was switched off.

@@ -238,7 +238,7 @@ export fn Collector.retire(edit self, name: [u8], first: Int) -> Size fails Prob
   from = @find(first)
   later = @periods()[from..]
   if not later.any(period => period.has(name)) { fail :not_on_roster }
-  if later.any(period => period.seats.size == 1 and period.has(name)) { fail :bad_roster }
+  if later.any(period => period.would_be_emptied(name)) { fail :bad_roster }
 
   var written_off = 0
   for at in @queue.start + from..@queue.end {

@@ -80,9 +80,17 @@ pub fn Period.has(self, name: [u8]) -> Bool {
   true
 }
 
+// Whether this is the roster's only name, and its report is missing.
+pub fn Period.would_be_emptied(self, name: [u8]) -> Bool {
+  proved require is_roster(@seats)
+  claim result == (@seats_without(name).size == 0)
+
+  @seats.size == 1 and @seats[0].name == name and @seats[0].report is none
+}
+
 // Takes a name off the roster if its report is missing, and returns whether it did.
 pub fn Period.write_off(edit self, name: [u8]) -> Bool {
-  proved require is_roster(@seats), @seats.size > 1 or not @lists(name)
+  proved require is_roster(@seats), @seats_without(name).size > 0
   claim result == (old self).is_owed(name)
   claim @number == old @number and identical(@seats, (old self).seats_without(name))
   claim is_roster(@seats)

@@ -149,7 +149,7 @@ func makeReport(h *collectorHandle, name string, period int64, data []byte, repo
 // roster of a period that it has already reported for, and that report still counts.
 //
 // It refuses these, in this order: a period that isn't kept (ErrNotKept), a name that's on none of
-// those rosters (ErrNotOnRoster), and one that's the only name on any of them (ErrBadRoster).
+// those rosters (ErrNotOnRoster), and leaving a period with no names (ErrBadRoster).
 func (c *Collector) Retire(name string, first int64) (writtenOff int, err error) {
 	var result C.percentiles_IntOrProblem
 	err = c.edit(func(h *collectorHandle) status {
