@@ -388,3 +388,32 @@ test "a server can be retired from a period in which it reported alone" {
   collector.open_with(2, ["a", "b"])
   expect collector.retire("a", each(1, 2)) == 1
 }
+
+test "a retirement that's sent again doesn't retire a server that has come back" {
+  var collector = Collector(1, 5)
+  collector.open_with(1, ["a", "b"])
+  expect collector.retire("b", 1) == 1
+  collector.open_with(2, ["a", "b"])
+  expect collector.retire("b", 1) fails :not_on_roster
+
+  collector.hand_in("a", 2, sent(100, 10 * ms))
+  expect collector.verdict(2, 2) == :incomplete and collector.owed(2, 2) == "2b"
+  collector.hand_in("b", 2, sent(3, 900 * ms))
+  expect collector.heard(span(2, 2)).count() == 103 and collector.verdict(2, 2) == :missed
+
+  collector.open_with(3, ["a", "b", "c"])
+  expect collector.retire("c", 2) fails :not_on_roster
+  expect collector.retire("c", 3) == 1
+}
+
+test "a retirement that's sent again is refused, even if the server stayed by having reported" {
+  var collector = Collector(1, 5)
+  for number in [1, 2] { collector.open_with(number, ["a", "b"]) }
+  collector.hand_in("b", 1, sent(100, 10 * ms))
+  expect collector.retire("b", 1) == 1
+  collector.open_with(3, ["a", "b"])
+  expect collector.retire("b", 1) fails :not_on_roster
+  expect collector.owed(3, 3) == "3a 3b"
+  expect collector.hand_in("b", 1, sent(100, 10 * ms))
+  expect collector.retire("b", 3) == 1
+}
