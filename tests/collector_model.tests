@@ -3,7 +3,7 @@
 import random
 import ../collector { Collector, Owed, Window }
 import ../percentiles { Problem, Summary, Verdict }
-import ../periods { Roster, copy_name }
+import ../periods { Name, Roster, copy_name }
 import ../tally { Tally }
 
 // Only the last of these is never on a roster.
@@ -17,7 +17,12 @@ data Opened { number: Int, roster: List<Text> }
 data Accepted { number: Int, name: Text, times: List<Int>, data: List<u8> }
 
 // It forgets nothing, and works out what's kept.
-type Model { keep: Int, opened: List<Opened> = [], accepted: List<Accepted> = [] }
+type Model {
+  keep: Int,
+  opened: List<Opened> = [],
+  accepted: List<Accepted> = [],
+  retirements: List<(Text, Int)> = [],
+}
 
 fn summary_of(times: [Int]) -> Summary {
   var summary = Summary(error)
@@ -60,9 +65,9 @@ fn Model.has_heard(self, number: Int, name: Str) -> Bool {
 }
 
 fn Model.retire(edit self, name: Str, first: Int) -> Size fails Problem {
-  _ = @roster(first)
+  if not @roster(first).any(other => other == name) { fail :not_on_roster }
+  if @retirements.any(it => it.0 == name and it.1 == first) { fail :not_on_roster }
   listing = @opened.filter(it => it.number >= first and it.roster.any(other => other == name))
-  if listing.is_empty() { fail :not_on_roster }
 
   // An accepted report has to go on counting (rule 10 in NOTES.md).
   unheard = listing.map(it => it.number).filter(number => not @has_heard(number, name))
@@ -73,6 +78,7 @@ fn Model.retire(edit self, name: Str, first: Int) -> Size fails Problem {
 
   if after.any(it => it.roster.is_empty()) { fail :bad_roster }
   @opened = after
+  @retirements.push((name, first))
   unheard.size
 }
 
@@ -174,6 +180,17 @@ fn Run.retire(edit self) {
   expect outcome(() => @real.retire(name, first)) == outcome(() => @model.retire(name, first))
 }
 
+fn Run.rosters(self) -> List<List<Name>> {
+  @real.periods().map(period => period.seats.map(seat => seat.name))
+}
+
+// This doesn't rely on the model's rules, which could share a mistake with the collector's.
+fn Run.resend_retirements(edit self) {
+  before = @rosters()
+  for (name, first) in @model.retirements { _ = outcome(() => @real.retire(name, first)) }
+  expect @rosters() == before
+}
+
 fn Run.ask(edit self) {
   window = Window { first: @draw_number(-3, 0), last: @draw_number(-2, 1) }
   limit = @draw(times_to_draw)
@@ -206,6 +223,7 @@ test "a collector agrees with its model while servers are retired and come back"
     run.open()
     for _ in 0..4 {
       if run.rng.below(3) == 0 { run.retire() } else { run.hand_in() }
+      run.resend_retirements()
       run.ask()
     }
   }
