@@ -1,7 +1,7 @@
 # Notes
 
 ## Open questions
-- **What should retiring a server do to a period that it has already reported for?** Taking its name off that roster, as the ticket says, would drop an accepted report, and could turn a missed target into a met one. Rules 3, 4 and 10 forbid that. So today it stays on that period's roster, its report still counts, and the same bytes are still a repeat. It comes off the rosters where it's missing. The other safe choice is to refuse the whole retirement.
+None.
 
 ## Rules that must always hold
 1. Every percentile is within the relative error that I asked for.
@@ -18,6 +18,7 @@
 12. A collector's memory follows the size of the reports that it keeps, and isn't a whole summary for each.
 13. Once a server is retired, it's never missing from that period or a later one, until I put it on a new roster.
 14. Retiring a server never changes what another server owes.
+15. Sending a successful retirement again never changes anything.
 
 ## Other rules
 - A summary uses the coarsest buckets that keep it within its error, so its real error is a power of two: asking for 1% gives 1/128. Two summaries merge if their errors lead to the same buckets, as 1% and 1.5% do.
@@ -33,4 +34,5 @@
 - Reports are compared by their bytes, so other bytes for the same counts are a conflict.
 - A report whose own counts pass 2^63 - 1 is refused with `ErrTooMany`, and its server stays missing.
 - Retiring a server that has reported for every period from the first one on succeeds, and writes off nothing.
+- A retirement is only a repeat if its first period is the same. A server that was retired from 1, and stayed on 2 by having reported, can still be retired from 2.
 - fleetwatch pages as soon as a server is unheard, and judges the period again if its report comes late or it's retired. It only retires a server that it's told was switched off.

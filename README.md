@@ -78,7 +78,7 @@ A summary takes 30 KB of memory at 1%, and 3.3 MB at 0.01%, however much it hold
 ## The collector
 - **`Open`** starts a period, with a number above any opened before, and a roster of one or more distinct, nonempty names, which are compared by their bytes. Opening one period too many forgets the oldest.
 - **`Report`** takes a server's bytes for a period, however late and in any order. The same bytes again are a repeat, and change nothing. It refuses these, in this order: `ErrNotOpenYet` if the period's number could still be opened, `ErrNotKept`, `ErrNotOnRoster`, bytes that an empty summary's `Merge` would refuse, and `ErrConflict` for different bytes from a server that was already heard. Keep a report that's early, and hand it in again after `Open`. The collector can't tell who really sent the bytes, so check that first.
-- **`Retire`** takes a server that was switched off out of the roster of a period, and of each later one that's kept, and returns how many missing reports it wrote off. The server still owes any earlier ones, and may come back on a new period's roster. **If it has already reported for one of those periods, it stays on that roster, and its report still counts.** `Retire` refuses these, in this order: `ErrNotKept`, `ErrNotOnRoster` for a name that's on none of those rosters, and `ErrBadRoster` if a period would be left with no names. It needs no memory.
+- **`Retire`** takes a server that was switched off out of the roster of a period, and of each later one that's kept, and returns how many missing reports it wrote off. The server still owes any earlier ones, and may come back on a new period's roster. **If it has already reported for one of those periods, it stays on that roster, and its report still counts.** `Retire` refuses these, in this order: `ErrNotKept`, `ErrNotOnRoster` for a name that's not on the first period's roster or for a repeat of a retirement that succeeded, and `ErrBadRoster` if a period would be left with no names. So it's safe to send a successful one again. It needs no memory.
 - **A `Window`** runs from a first period to a last, inclusive. It's refused if it runs backwards, or if any number in it isn't kept, so number the periods without gaps if windows are to span them.
 
 | Ask a window | For |

@@ -209,7 +209,7 @@ pub spec fn is_filed(
 
 // Takes a name off the roster of period `first`, and of each later one, and returns how many
 // missing reports that wrote off. It stays wherever it has reported, since an accepted report has
-// to count.
+// to count. The same retirement is refused if it comes again.
 export fn Collector.retire(edit self, name: [u8], first: Int) -> Size fails Problem {
   claim terminates
   claim never allocates
@@ -220,7 +220,7 @@ export fn Collector.retire(edit self, name: [u8], first: Int) -> Size fails Prob
 
   claim if not (old self).keeps(first) {
     fails :not_kept
-  } else if not any period in before { period.number >= first and period.lists(name) } {
+  } else if not any period in before { period.number == first and period.is_serving(name) } {
     fails :not_on_roster
   } else if any period in before {
     period.number >= first and period.seats_without(name).size == 0
@@ -237,25 +237,23 @@ export fn Collector.retire(edit self, name: [u8], first: Int) -> Size fails Prob
 
   from = @find(first)
   later = @periods()[from..]
-  if not later.any(period => period.has(name)) { fail :not_on_roster }
+  place = later[0].find(name)
+  if later[0].seats[place].report is some(report) and report.is_retired_from { fail :not_on_roster }
   if later.any(period => period.would_be_emptied(name)) { fail :bad_roster }
 
   var written_off = 0
   for at in @queue.start + from..@queue.end {
-    if @queue.slots[at].write_off(name) { written_off += 1 }
+    if @queue.slots[at].retire(name, first) { written_off += 1 }
   }
 
   written_off
 }
 
-// Whether the only difference is that this name's unheard seats are gone, from period `first` on.
+// Whether the only difference is this name's retirement from period `first` on.
 pub spec fn is_retired(before: [Period], after: [Period], name: [u8], first: Int) -> Bool {
   after.size == before.size and every at, period in before {
     after[at].number == period.number
-      and identical(
-        after[at].seats,
-        if period.number >= first { period.seats_without(name) } else { period.seats },
-      )
+      and identical(after[at].seats, period.seats_after(name, first))
   }
 }
 

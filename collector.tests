@@ -365,7 +365,9 @@ test "retiring a server can't hide the slow responses that it has already report
   expect collector.ranking(span(1, 3), 250 * ms) == "b 100 100 100, a 300 0 0"
   expect collector.hand_in("b", 2, sent(100, 900 * ms))
   expect collector.hand_in("b", each(1, 3), sent(1, 10 * ms)) fails :not_on_roster
-  expect collector.retire("b", 1) == 0
+  expect collector.retire("b", 1) fails :not_on_roster
+  expect collector.retire("b", 2) == 0
+  expect collector.retire("b", 2) fails :not_on_roster
 }
 
 test "a roster's only name can be retired once it has reported" {

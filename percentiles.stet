@@ -48,7 +48,7 @@ pub type Problem =
   | not_kept
   // The window's first period is after its last.
   | backward_window
-  // The name isn't on the period's roster, or on any of a window's or a retirement's.
+  // The name isn't on the period's roster, or on any of a window's, or the retirement is a repeat.
   | not_on_roster
   // The server was already heard for that period, with different bytes.
   | conflict

@@ -57,6 +57,25 @@ pub spec fn Period.seats_without(self, name: [u8]) -> [Seat] {
   @seats.filter(seat => seat.name != name or seat.report is not none)
 }
 
+// The seats that are left once this name is retired from period `first` on.
+pub spec fn Period.seats_after(self, name: [u8], first: Int) -> [Seat] {
+  if @number < first {
+    @seats
+  } else if @number == first and not @is_owed(name) {
+    @seats.map(seat => seat.marked_if(name))
+  } else {
+    @seats_without(name)
+  }
+}
+
+pub spec fn Seat.marked_if(self, name: [u8]) -> Seat {
+  if @name == name and @report is some(report) {
+    Seat { ..self, report: report.marked() }
+  } else {
+    self
+  }
+}
+
 pub spec fn Period.entries(self, only: [u8]?) -> [Entry] {
   @seats.flat_map(seat => seat.entries(only))
 }
@@ -72,12 +91,11 @@ pub fn Period.find(self, name: [u8]) -> Size fails Problem {
   at
 }
 
-pub fn Period.has(self, name: [u8]) -> Bool {
-  proved require is_roster(@seats)
-  claim result == @lists(name)
-
-  _ = @find(name) catch _ { return false }
-  true
+// Whether the name is on the roster, and hasn't already been retired from this period.
+pub spec fn Period.is_serving(self, name: [u8]) -> Bool {
+  any seat in @seats {
+    seat.name == name and not (seat.report is some(report) and report.is_retired_from)
+  }
 }
 
 // Whether this is the roster's only name, and its report is missing.
@@ -89,14 +107,19 @@ pub fn Period.would_be_emptied(self, name: [u8]) -> Bool {
 }
 
 // Takes a name off the roster if its report is missing, and returns whether it did.
-pub fn Period.write_off(edit self, name: [u8]) -> Bool {
-  proved require is_roster(@seats), @seats_without(name).size > 0
+pub fn Period.retire(edit self, name: [u8], first: Int) -> Bool {
+  proved require is_roster(@seats), @number >= first, @seats_without(name).size > 0
   claim result == (old self).is_owed(name)
-  claim @number == old @number and identical(@seats, (old self).seats_without(name))
+  claim @number == old @number and identical(@seats, (old self).seats_after(name, first))
   claim is_roster(@seats)
 
   at = @find(name) catch _ { return false }
-  if @seats[at].report is not none { return false }
+  if edit @seats[at].report is some(report) {
+    // The name stays, so only this mark shows that the retirement has been made.
+    if @number == first { report.mark_retired() }
+    return false
+  }
+
   @seats.remove(at)
   true
 }

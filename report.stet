@@ -12,6 +12,8 @@ pub type Report {
   pub readonly bytes: List<u8>,
   pub readonly precision: Precision,
   pub readonly packet: ProofOnly<Packet>,
+  // Whether its server has been retired, with this report's period as the first.
+  pub readonly is_retired_from: Bool = false,
 }
   claim wire.decode(@bytes) == @packet and @packet.precision == @precision
 
@@ -37,6 +39,14 @@ pub fn Report.message(self) -> Message {
 
   Message.read(@bytes) catch _ { never }
 }
+
+pub fn Report.mark_retired(edit self) {
+  claim identical(self, (old self).marked())
+
+  @is_retired_from = true
+}
+
+pub spec fn Report.marked(self) -> Report { Report { ..self, is_retired_from: true } }
 
 // Copies a report out of the memory that it was read in. That's a single allocation.
 export fn Report.duplicate(self) -> Report {

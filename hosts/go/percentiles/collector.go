@@ -148,8 +148,9 @@ func makeReport(h *collectorHandle, name string, period int64, data []byte, repo
 // any earlier ones, and may be on the roster of a period that's opened afterwards. It stays on the
 // roster of a period that it has already reported for, and that report still counts.
 //
-// It refuses these, in this order: a period that isn't kept (ErrNotKept), a name that's on none of
-// those rosters (ErrNotOnRoster), and leaving a period with no names (ErrBadRoster).
+// It refuses these, in this order: a period that isn't kept (ErrNotKept), a name that's not on that
+// period's roster or was already retired from it (ErrNotOnRoster), and leaving a period with no names
+// (ErrBadRoster). So sending a successful retirement again never changes anything.
 func (c *Collector) Retire(name string, first int64) (writtenOff int, err error) {
 	var result C.percentiles_IntOrProblem
 	err = c.edit(func(h *collectorHandle) status {

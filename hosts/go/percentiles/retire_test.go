@@ -113,5 +113,6 @@ func TestRetiringASlowServerDoesNotHideWhatItReported(t *testing.T) {
 	expectRetired(t, c, "b", 1, 1)
 	expectJudged(t, c, Window{1, 2}, Missed)
 	expectSlowest(t, c, Window{1, 2}, 250*ms, Tally{"b", 100, 100, 100}, Tally{"a", 200, 0, 0})
-	expectRetired(t, c, "b", 1, 0)
+	expectError(t, errorIn(c.Retire("b", 1)), ErrNotOnRoster)
+	expectRetired(t, c, "a", 1, 0)
 }
