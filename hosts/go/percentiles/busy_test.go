@@ -1,0 +1,89 @@
+package percentiles
+
+import (
+	"fmt"
+	"math"
+	"math/rand/v2"
+	"sync"
+	"sync/atomic"
+	"testing"
+	"time"
+)
+
+// calmReport returns the bytes of 25,000 responses like those of fleetwatch's calm fleet.
+func calmReport(t *testing.T) []byte {
+	random := rand.New(rand.NewPCG(1, 2))
+	times := make([]time.Duration, 25_000)
+	for i := range times {
+		times[i] = time.Duration(40e6 * math.Exp(0.6*random.NormFloat64()))
+	}
+	return must(summaryOf(t, 1, times...).Bytes())
+}
+
+func rosterOf(servers int) []string {
+	roster := make([]string, servers)
+	for i := range roster {
+		roster[i] = fmt.Sprint("web", i)
+	}
+	return roster
+}
+
+var hour = Window{0, 59}
+
+// anHourOf opens an hour's periods, and hands in a calm report for each name unless isOwed says not to.
+func anHourOf(t *testing.T, keep int, roster []string, isOwed func(Owed) bool) *Collector {
+	c, calm := must(NewCollector(1, keep)), calmReport(t)
+	t.Cleanup(c.Close)
+	for period := range hour.Last + 1 {
+		expectError(t, c.Open(period, roster), nil)
+		for _, name := range roster {
+			if !isOwed(Owed{period, name}) {
+				expectAccepted(t, c, name, period, calm)
+			}
+		}
+	}
+	return c
+}
+
+// keepAsking has some callers each ask without a pause, until the test ends.
+func keepAsking(t *testing.T, callers int, ask func()) {
+	var isOver atomic.Bool
+	var started, group sync.WaitGroup
+	for range callers {
+		started.Add(1)
+		group.Add(1)
+		go func() {
+			defer group.Done()
+			started.Done()
+			for !isOver.Load() {
+				ask()
+			}
+		}()
+	}
+	t.Cleanup(func() { isOver.Store(true); group.Wait() })
+	started.Wait()
+}
+
+// expectPrompt opens a period, and then makes a change for each name in turn, all within 5 s.
+func expectPrompt(t *testing.T, c *Collector, period int64, roster, names []string, change func(name string)) {
+	t.Helper()
+	start := time.Now()
+	expectError(t, c.Open(period, roster), nil)
+	for done, name := range names {
+		change(name)
+		if took := time.Since(start); took > 5*time.Second {
+			t.Fatalf("%d of %d changes took %v", done+1, len(names), took)
+		}
+	}
+	t.Logf("%d changes took %v", len(names), time.Since(start))
+}
+
+func TestABusyDashboardHoldsNothingUp(t *testing.T) {
+	roster, calm := rosterOf(400), calmReport(t)
+	c := anHourOf(t, 120, roster, func(Owed) bool { return false })
+	keepAsking(t, 1, func() { expectJudged(t, c, hour, Met) })
+
+	expectPrompt(t, c, 60, roster, roster, func(name string) { expectAccepted(t, c, name, 60, calm) })
+	expectJudged(t, c, Window{60, 60}, Met)
+	expectPrompt(t, c, 61, roster, roster[:200], func(name string) { expectRetired(t, c, name, 61, 1) })
+}
