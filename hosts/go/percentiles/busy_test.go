@@ -87,3 +87,37 @@ func TestABusyDashboardHoldsNothingUp(t *testing.T) {
 	expectJudged(t, c, Window{60, 60}, Met)
 	expectPrompt(t, c, 61, roster, roster[:200], func(name string) { expectRetired(t, c, name, 61, 1) })
 }
+
+// The reports and retirements are for the very window that's being asked about. In the silent fleet,
+// a question's work is all in reading rosters.
+func TestNoQuestionLetsChangesPileUp(t *testing.T) {
+	calm := calmReport(t)
+	for fleet, servers := range map[string]int{"calm": 400, "silent": 2000} {
+		for question, ask := range map[string]func(*Collector) error{
+			"Missing":   func(c *Collector) error { return errorIn(c.Missing(hour)) },
+			"Heard":     func(c *Collector) error { return errorIn(countOf(c.Heard(hour))) },
+			"HeardFrom": func(c *Collector) error { return errorIn(countOf(c.HeardFrom(hour, "web0"))) },
+			"Check":     func(c *Collector) error { return errorIn(c.Check(Window{0, 58}, usualTarget)) },
+			"Slowest":   func(c *Collector) error { return errorIn(c.Slowest(hour, 0)) },
+		} {
+			t.Run(fleet+" "+question, func(t *testing.T) {
+				roster := rosterOf(servers)
+				c := anHourOf(t, 120, roster, func(o Owed) bool { return fleet == "silent" || o.Period == 59 })
+				keepAsking(t, 16, func() { expectError(t, ask(c), nil) })
+
+				late, gone := roster[:servers/2], roster[servers/2:][:200]
+				expectPrompt(t, c, 60, roster, late, func(name string) { expectAccepted(t, c, name, 59, calm) })
+				expectPrompt(t, c, 61, roster, gone, func(name string) { expectRetired(t, c, name, 59, 3) })
+			})
+		}
+	}
+}
+
+// countOf returns how many responses a question heard, and closes its summary.
+func countOf(heard *Summary, err error) (int64, error) {
+	if err != nil {
+		return 0, err
+	}
+	defer heard.Close()
+	return heard.Count()
+}
