@@ -4,7 +4,7 @@ part proofs/windows
 
 import ./buckets { Precision }
 import ./percentiles {
-  Percent, Problem, Summary, Verdict, precision_for, total_in, total_of, vet_target,
+  Count, Percent, Problem, Summary, Verdict, precision_for, total_in, total_of, vet_target,
 }
 import ./periods { Name, Period, Queue, Room, Roster, Seat, is_roster }
 import ./report { Report, is_report }
@@ -14,11 +14,17 @@ import ./wire { Entry }
 must not panic
 
 // As with a Summary, no method that edits one may allocate. periods.stet says how it grows.
-pub type Collector { pub readonly precision: Precision, pub readonly keep: Int, queue: Queue }
-  where keep >= 1
+pub type Collector {
+  pub readonly precision: Precision,
+  pub readonly keep: Int,
+  // How many reports it has ever accepted.
+  pub readonly accepted: Count = 0,
+  queue: Queue,
+} where keep >= 1
   claim @queue.items().size <= @keep and is_in_order(@queue.items())
   claim every period in @queue.items() { is_roster(period.seats) }
   claim is_at_precision(@queue.items(), @precision)
+  claim all_came_before(@queue.items(), @accepted)
 
 pub spec fn is_in_order(kept: [Period]) -> Bool {
   every later in 0..kept.size {
@@ -30,6 +36,14 @@ pub spec fn is_at_precision(kept: [Period], precision: Precision) -> Bool {
   every period in kept {
     every seat in period.seats {
       if seat.report is some(report) { report.precision == precision }
+    }
+  }
+}
+
+pub spec fn all_came_before(kept: [Period], moment: Int) -> Bool {
+  every period in kept {
+    every seat in period.seats {
+      if seat.report is some(report) { report.arrival < moment }
     }
   }
 }
@@ -47,7 +61,9 @@ export fn Collector.new(error: Percent, keep: Int) -> Collector fails Problem {
   claim terminates
   claim succeeds == (0.01 <= error <= 100 and keep >= 1)
   claim if succeeds { result.precision == Summary(error).precision }
-  claim if succeeds { result.keep == keep and result.periods().is_empty() }
+  claim if succeeds {
+    result.keep == keep and result.accepted == 0 and result.periods().is_empty()
+  }
 
   precision = precision_for(error)
   if keep < 1 { fail :bad_keep }
@@ -87,7 +103,7 @@ export fn Collector.open(edit self, number: Int, take roster: Roster, take room:
   claim terminates
   claim never allocates
   claim if fails { identical(self, old self) }
-  claim @precision == old @precision and @keep == old @keep
+  claim @precision == old @precision and @keep == old @keep and @accepted == old @accepted
 
   spec before = (old self).periods()
 
@@ -167,15 +183,21 @@ export fn Collector.file(edit self, name: [u8], number: Int, take report: Report
   claim never allocates
   claim if fails { identical(self, old self) }
   claim @precision == old @precision and @keep == old @keep
-  claim succeeds == (report.precision == @precision and (old self).is_owed(number, name))
+  claim succeeds
+    == (old report.precision == @precision
+      and (old self).is_owed(number, name)
+      and old @accepted < Int.max_value())
+  claim if succeeds { @accepted == old @accepted + 1 }
   claim if succeeds {
-    is_filed((old self).periods(), @periods(), number, name, report)
+    is_filed((old self).periods(), @periods(), number, name, (old report).numbered(old @accepted))
   }
 
   at = @queue.start + @find(number)
   place = @queue.slots[at].find(name)
   if report.precision != @precision { fail :different_accuracy }
   if @queue.slots[at].seats[place].report is not none { fail :conflict }
+  report.set_arrival(@accepted)
+  @accepted = @accepted.checked_add(1) else fail :too_many
   @queue.slots[at].seats[place].report = report
 }
 
@@ -214,7 +236,7 @@ export fn Collector.retire(edit self, name: [u8], first: Int) -> Size fails Prob
   claim terminates
   claim never allocates
   claim if fails { identical(self, old self) }
-  claim @precision == old @precision and @keep == old @keep
+  claim @precision == old @precision and @keep == old @keep and @accepted == old @accepted
 
   spec before = (old self).periods()
 

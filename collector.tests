@@ -164,6 +164,17 @@ test "filing can't replace a report, or add one of another accuracy" {
   expect collector.file("a", 1, Report.read(sent(2, 5), 6)) fails :conflict
 }
 
+test "reports are numbered as they're accepted, up to the last number" {
+  var collector = Collector(1, 5)
+  collector.open_with(1, ["a", "b", "c", "d"])
+  for name in ["b", "b", "a"] { collector.hand_in(name, 1, sent(1, 5)) }
+  collector.accepted = Int.max_value() - 1
+  collector.hand_in("c", 1, sent(1, 5))
+  expect collector.hand_in("d", 1, sent(1, 5)) fails :too_many
+  expect collector.periods()[0].seats.filter_map(seat => seat.report?.arrival)
+    == [1, 0, Int.max_value() - 1]
+}
+
 fn Collector.verdict(self, first: Int, last: Int) -> Verdict {
   @check(span(first, last), 99, 250 * ms)
 }

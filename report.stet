@@ -1,7 +1,7 @@
 // A server's report, as a collector keeps it.
 
 import ./buckets { Precision }
-import ./percentiles { Message, Problem, total_after, total_of }
+import ./percentiles { Count, Message, Problem, total_after, total_of }
 import ./wire { Packet }
 
 must not panic
@@ -10,7 +10,10 @@ must not panic
 // of the memory of their Message, and a repeat can only be recognized by them.
 pub type Report {
   pub readonly bytes: List<u8>,
-  pub readonly precision: Precision,
+  // How many reports the collector had accepted before this one.
+  pub readonly arrival: Count = 0,
+  // The fields from here on share one word, since every name on a roster has room for a Report.
+  pub readonly precision: u8,
   pub readonly packet: ProofOnly<Packet>,
   // Whether its server has been retired, with this report's period as the first.
   pub readonly is_retired_from: Bool = false,
@@ -25,7 +28,7 @@ pub fn Report.read(data: [u8], precision: Precision) -> Report fails Problem {
   message = Message.read(data)
   if message.packet.precision != precision { fail :different_accuracy }
   if total_after(0, message.packet.entries) is none { fail :too_many }
-  Report { bytes: data, precision, packet: proof_only(message.packet) }
+  Report { bytes: data, precision: u8(precision), packet: proof_only(message.packet) }
 }
 
 pub spec fn is_report(data: [u8], precision: Precision) -> Bool {
@@ -39,6 +42,14 @@ pub fn Report.message(self) -> Message {
 
   Message.read(@bytes) catch _ { never }
 }
+
+pub fn Report.set_arrival(edit self, arrival: Count) {
+  claim identical(self, (old self).numbered(arrival))
+
+  @arrival = arrival
+}
+
+pub spec fn Report.numbered(self, arrival: Count) -> Report { Report { ..self, arrival } }
 
 pub fn Report.mark_retired(edit self) {
   claim identical(self, (old self).marked())

@@ -173,6 +173,18 @@ func TestANewCollectorTakesNoMemoryHoweverManyPeriodsItMayKeep(t *testing.T) {
 	}), nil)
 }
 
+func TestANameOnARosterTakes72BytesMore(t *testing.T) {
+	sizeWith := func(roster ...string) int64 {
+		before, c := held(), must(percentiles.NewCollector(1, 1))
+		defer c.Close()
+		expectError(t, c.Open(1, roster), nil)
+		return held() - before
+	}
+	if more := sizeWith("a", "b") - sizeWith("a") - 1; more > 72 {
+		t.Errorf("it took %d", more)
+	}
+}
+
 func TestRetiringNeedsNoMemoryAndFreesTheName(t *testing.T) {
 	long := strings.Repeat("n", 100_000)
 	atFirst := held()
