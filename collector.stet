@@ -1,15 +1,11 @@
-// Keeps each server's report for the last few periods, and answers questions about a run of them.
+// Keeps each server's report for the last few periods, and says which are missing.
 
 part proofs/windows
 
 import ./buckets { Precision }
-import ./percentiles {
-  Count, Percent, Problem, Summary, Verdict, precision_for, total_in, total_of, vet_target,
-}
+import ./percentiles { Count, Percent, Problem, Summary, precision_for }
 import ./periods { Name, Period, Queue, Room, Roster, Seat, is_roster }
 import ./report { Report, is_report }
-import ./tally { Tally }
-import ./wire { Entry }
 
 must not panic
 
@@ -23,20 +19,12 @@ pub type Collector {
 } where keep >= 1
   claim @queue.items().size <= @keep and is_in_order(@queue.items())
   claim every period in @queue.items() { is_roster(period.seats) }
-  claim is_at_precision(@queue.items(), @precision)
+  claim every period in @queue.items() { period.is_at_precision(@precision) }
   claim all_came_before(@queue.items(), @accepted)
 
 pub spec fn is_in_order(kept: [Period]) -> Bool {
   every later in 0..kept.size {
     every earlier in 0..later { kept[earlier].number < kept[later].number }
-  }
-}
-
-pub spec fn is_at_precision(kept: [Period], precision: Precision) -> Bool {
-  every period in kept {
-    every seat in period.seats {
-      if seat.report is some(report) { report.precision == precision }
-    }
   }
 }
 
@@ -139,6 +127,19 @@ fn Collector.find(self, number: Int) -> Size fails Problem {
   at
 }
 
+pub fn Collector.period(self, number: Int) -> read Period fails Problem {
+  claim if @keeps(number) { succeeds } else { fails :not_kept }
+  claim if succeeds {
+    result.number == number and result.is_at_precision(@precision)
+  }
+
+  claim if succeeds {
+    any period in @periods() { identical(period, result) }
+  }
+
+  @periods()[@find(number)]
+}
+
 // Checks a server's bytes for a period. It returns the report for `file`, or none for a repeat.
 // That takes memory, so it's a separate call, which edits nothing.
 export fn Collector.vet(self, name: [u8], number: Int, data: [u8]) -> Report? fails Problem {
@@ -169,7 +170,7 @@ export fn Collector.vet(self, name: [u8], number: Int, data: [u8]) -> Report? fa
   }
 
   if @is_to_come(number) { fail :not_open_yet }
-  period = @periods()[@find(number)]
+  period = @period(number)
   seat = period.seats[period.find(name)]
   report = Report.read(data, @precision)
   first = seat.report else return report
@@ -292,6 +293,13 @@ pub spec fn Collector.within(self, window: Window) -> [Period] {
 pub fn Collector.periods_in(self, window: Window) -> [Period] fails Problem {
   claim succeeds == @covers(window)
   claim if succeeds { identical(result, @within(window)) }
+  claim if succeeds {
+    result.size == window.last - window.first + 1 and result.size > 0
+  }
+
+  claim if succeeds {
+    every at, period in result { period.number == window.first + at }
+  }
 
   if window.first > window.last { fail :backward_window }
   from = @find(window.first)
@@ -324,77 +332,6 @@ export fn Collector.missing(self, window: Window) -> List<Owed> fails Problem {
   })
 }
 
-// The buckets of each report in these periods, from one name or from everyone.
-pub spec fn entries_in(kept: [Period], only: [u8]?) -> [Entry] {
-  kept.flat_map(period => period.entries(only))
-}
-
-// Whether the summary holds exactly these buckets.
-pub spec fn is_sum_of(summary: Summary, entries: [Entry]) -> Bool {
-  summary.total == total_of(entries)
-    and every bucket, count in summary.counts { count == total_in(bucket, entries) }
-}
-
-// Whether the name is on any of these periods' rosters.
-pub spec fn is_listed(kept: [Period], name: [u8]) -> Bool {
-  any period in kept { period.lists(name) }
-}
-
-// Returns the responses that were heard in a window from everyone, even if reports are missing.
-export fn Collector.heard(self, window: Window) -> Summary fails Problem {
-  spec entries = entries_in(@within(window), none)
-
-  claim terminates
-  claim succeeds == (@covers(window) and total_of(entries) <= Int.max_value())
-  claim if succeeds {
-    result.precision == @precision and is_sum_of(result, entries)
-  }
-
-  added_up(@precision, @periods_in(window), none)
-}
-
-// Returns the responses that were heard in a window from one name on any of its rosters.
-export fn Collector.heard_from(self, window: Window, name: [u8]) -> Summary fails Problem {
-  spec entries = entries_in(@within(window), name)
-
-  claim terminates
-  claim succeeds
-    == (@covers(window)
-      and is_listed(@within(window), name)
-      and total_of(entries) <= Int.max_value())
-  claim if succeeds {
-    result.precision == @precision and is_sum_of(result, entries)
-  }
-
-  kept = @periods_in(window)
-  if not kept.any(period => period.seats.any(seat => seat.name == name)) { fail :not_on_roster }
-  added_up(@precision, kept, name)
-}
-
-// Merges the reports of one name, or of everyone.
-fn added_up(precision: Precision, kept: [Period], only: [u8]?) -> Summary fails Problem {
-  proved require is_at_precision(kept, precision)
-  claim if total_of(entries_in(kept, only)) <= Int.max_value() { succeeds } else { fails :too_many }
-  claim if succeeds {
-    result.precision == precision and is_sum_of(result, entries_in(kept, only))
-  }
-
-  var summary = Summary.empty(precision)
-  for at, period in kept {
-    invariant summary.precision == precision and is_sum_of(summary, entries_in(kept[..at], only))
-
-    for place, seat in period.seats {
-      invariant summary.precision == precision
-      invariant is_sum_of(summary, entries_before(kept, only, at, place))
-
-      proof a_part_is_no_larger(kept, only, at, place)
-      if seat.is_for(only) and seat.report is some(report) { summary.merge(report.message()) }
-    }
-  }
-
-  summary
-}
-
 // Whether every report that the window is owed has come.
 pub spec fn Collector.is_complete(self, window: Window) -> Bool {
   every period in @periods() {
@@ -402,109 +339,4 @@ pub spec fn Collector.is_complete(self, window: Window) -> Bool {
       every seat in period.seats { seat.report is not none }
     }
   }
-}
-
-// Judges a target as a summary of the window would, unless a report is missing.
-export fn Collector.check(self, window: Window, percent: Percent, limit: Int) -> Verdict
-    fails Problem {
-  spec is_fair = 1 < percent <= 100 and limit >= 0 and @covers(window)
-
-  claim terminates
-  claim if not is_fair { fails }
-  claim if percent <= 1 { fails :bad_percent }
-  claim if is_fair and not @is_complete(window) { succeeds and result == :incomplete }
-  claim if is_fair and @is_complete(window) {
-    succeeds == (0 < total_of(entries_in(@within(window), none)) <= Int.max_value())
-  }
-
-  claim if succeeds and @is_complete(window) { result == @heard(window).check(percent, limit) }
-
-  vet_target(percent, limit)
-  if @periods_in(window).any(period => period.seats.any(seat => seat.report is none)) {
-    return :incomplete
-  }
-
-  @heard(window).check(percent, limit)
-}
-
-// Whether each server's own responses are few enough to add up.
-pub spec fn has_room_for_each(kept: [Period]) -> Bool {
-  every period in kept {
-    every seat in period.seats { total_of(entries_in(kept, seat.name)) <= Int.max_value() }
-  }
-}
-
-// Counts the responses over a limit for each name on any of a window's rosters, slowest first.
-export fn Collector.slowest(self, window: Window, limit: Int) -> List<Tally> fails Problem {
-  spec kept = @within(window)
-
-  claim terminates
-  claim succeeds == (limit >= 0 and @covers(window) and has_room_for_each(kept))
-  claim if succeeds {
-    every tally in result {
-      is_listed(kept, tally.name) and tally.counts(@precision, limit, entries_in(kept, tally.name))
-    }
-  }
-
-  claim if succeeds {
-    every period in kept {
-      every seat in period.seats {
-        any tally in result { tally.name == seat.name }
-      }
-    }
-  }
-
-  claim if succeeds {
-    every later, b in result {
-      every a in result[..later] {
-        a.name != b.name
-          and (-a.surely_over, -a.possibly_over, a.name)
-            < (-b.surely_over, -b.possibly_over, b.name)
-      }
-    }
-  }
-
-  if limit < 0 { fail :negative_limit }
-  var tallies = tallies_by_name(@precision, @periods_in(window), limit).values()
-  tallies.sort_with((a, b) => a.is_slower_than(b))
-  tallies
-}
-
-fn tallies_by_name(precision: Precision, kept: [Period], limit: Int) -> Map<Name, Tally>
-    fails Problem {
-  proved require is_at_precision(kept, precision)
-  claim succeeds == has_room_for_each(kept)
-  claim if succeeds {
-    every name, tally in result {
-      tally.name == name
-        and is_listed(kept, name)
-        and tally.counts(precision, limit, entries_in(kept, name))
-    }
-  }
-
-  claim if succeeds { has_every_name(result, kept) }
-
-  var tallies = Map<Name, Tally>()
-  for at, period in kept {
-    invariant has_every_name(tallies, kept[..at])
-    invariant every name, tally in tallies { tally.name == name and is_listed(kept, name) }
-    invariant every name: Name {
-      is_tallied(tallies.get(name), precision, limit, entries_in(kept[..at], name))
-    }
-
-    for place, seat in period.seats {
-      invariant has_every_name(tallies, kept[..at])
-        and every done in period.seats[..place] { tallies.has(done.name) }
-      invariant every name, tally in tallies { tally.name == name and is_listed(kept, name) }
-      invariant every name: Name {
-        is_tallied(tallies.get(name), precision, limit, entries_before(kept, name, at, place))
-      }
-
-      proof a_part_is_no_larger(kept, seat.name, at, place)
-      edit tally = tallies.get_or_insert(seat.name, Tally { name: seat.name })
-      if seat.report is some(report) { tally.add(report.message().packet, limit) }
-    }
-  }
-
-  tallies
 }

@@ -1,4 +1,7 @@
+import ./percentiles { Verdict }
 import ./periods { copy_name }
+import ./proved
+import ./tally { Tally }
 import ./wire { Entry, Packet }
 
 const ms = 1_000_000
@@ -173,6 +176,21 @@ test "reports are numbered as they're accepted, up to the last number" {
   expect collector.hand_in("d", 1, sent(1, 5)) fails :too_many
   expect collector.periods()[0].seats.filter_map(seat => seat.report?.arrival)
     == [1, 0, Int.max_value() - 1]
+}
+
+// These four ask a question with no change between its steps.
+fn Collector.heard(self, window: Window) -> Summary { proved.heard(self, [], window) }
+
+fn Collector.heard_from(self, window: Window, name: Str) -> Summary {
+  proved.heard_from(self, [], window, name)
+}
+
+fn Collector.check(self, window: Window, percent: Percent, limit: Int) -> Verdict {
+  proved.check(self, [], window, percent, limit)
+}
+
+fn Collector.slowest(self, window: Window, limit: Int) -> List<Tally> {
+  proved.slowest(self, [], window, limit)
 }
 
 fn Collector.verdict(self, first: Int, last: Int) -> Verdict {
@@ -429,4 +447,20 @@ test "a retirement that's sent again is refused, even if the server stayed by ha
   expect collector.owed(3, 3) == "3a 3b"
   expect collector.hand_in("b", 1, sent(100, 10 * ms))
   expect collector.retire("b", 3) == 1
+}
+
+test "a question is only cut short if a period is forgotten before it has been read" {
+  var collector = Collector(1, 2)
+  for number in [1, 2] {
+    collector.open_with(number, ["a"])
+    collector.hand_in("a", number, sent(1, 10 * ms))
+  }
+
+  asked = collector
+  collector.open_with(3, ["a"])
+  expect proved.heard(asked, [asked, collector], span(1, 2)).count() == 2
+  expect proved.slowest(asked, [asked, collector], span(1, 2), 0)[0].heard == 2
+  collector.open_with(4, ["a"])
+  expect proved.heard(asked, [asked, collector], span(1, 2)) fails :not_kept
+  expect proved.slowest(asked, [asked, collector], span(1, 2), 0) fails :not_kept
 }

@@ -3,6 +3,7 @@
 import ./buckets { Precision }
 import ./collector
 import ./memory
+import ./questions
 import ./wire { Entry, Packet }
 
 // A panic would cost the daemon its summary.
@@ -165,14 +166,6 @@ export fn Summary.count(self) -> Int {
   claim result == @counts.sum()
 
   @total
-}
-
-// Copies a summary out of the memory that it was made in. That's a single allocation.
-export fn Summary.duplicate(self) -> Summary {
-  claim terminates
-  claim identical(result, self)
-
-  self
 }
 
 // Forgets every response time, to start a new period at the same accuracy.

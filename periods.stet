@@ -32,6 +32,15 @@ pub spec fn Seat.entries(self, only: [u8]?) -> [Entry] {
   }
 }
 
+// A moment is how many reports the collector had accepted.
+pub spec fn Seat.was_heard_at(self, moment: Int) -> Bool {
+  @report is some(report) and report.arrival < moment
+}
+
+pub spec fn Seat.entries_at(self, moment: Int, only: [u8]?) -> [Entry] {
+  if @was_heard_at(moment) { @entries(only) } else { [] }
+}
+
 // Its seats are in order of name.
 pub data Period { number: Number, seats: List<Seat> }
 
@@ -78,6 +87,16 @@ pub spec fn Seat.marked_if(self, name: [u8]) -> Seat {
 
 pub spec fn Period.entries(self, only: [u8]?) -> [Entry] {
   @seats.flat_map(seat => seat.entries(only))
+}
+
+pub spec fn Period.entries_at(self, moment: Int, only: [u8]?) -> [Entry] {
+  @seats.flat_map(seat => seat.entries_at(moment, only))
+}
+
+pub spec fn Period.is_at_precision(self, precision: Int) -> Bool {
+  every seat in @seats {
+    if seat.report is some(report) { report.precision == precision }
+  }
 }
 
 // Returns a name's position on the roster.

@@ -1,13 +1,12 @@
 // The rules in NOTES.md, stated about the response times themselves, which a summary doesn't keep.
 
-part proved_windows, proved_retiring, proofs/ranks, proofs/reports
+part proved_questions, proved_windows, proved_retiring, proofs/ranks, proofs/reports
 
 import ./buckets { Precision, Time }
-import ./collector {
-  Collector, Owed, Window, entries_in, is_filed, is_in_order, is_listed, is_retired,
-}
-import ./percentiles { Message, Percent, Problem, Summary, count_in, total_in, total_of }
+import ./collector { Collector, Owed, Window, is_filed, is_in_order, is_retired }
+import ./percentiles { Message, Percent, Problem, Summary, Verdict, count_in, total_in, total_of }
 import ./periods { Name, Period, Roster, is_roster }
+import ./questions { Ranking, Sum, entries_in, has_just_the_names, is_listed, is_sum_of }
 import ./report { Report, is_report }
 import ./tally { Tally, partly_over, wholly_over }
 import ./wire { Entry }

@@ -123,54 +123,64 @@ pub fn retiring_a_server_changes_no_windows_times(
 // So whatever order the reports came in, the laws about a summary of those times hold of these.
 pub proof fn what_was_heard_summarizes_the_times(
   collector: Collector,
+  later: [Collector],
   window: Window,
   name: [u8],
   times: [Int],
 ) {
+  require all_follow(later, collector)
   require collector.covers(window), times.size <= Int.max_value()
-  claim if has_heard(collector, window, none, times) { summarizes(collector.heard(window), times) }
+  claim if has_heard(collector, window, none, times) {
+    summarizes(heard(collector, later, window), times)
+  }
+
   claim if has_heard(collector, window, name, times) and is_listed(collector.within(window), name) {
-    summarizes(collector.heard_from(window, name), times)
+    summarizes(heard_from(collector, later, window, name), times)
   }
 }
 
 // Nobody is told about a part of the fleet as if it were the whole.
 pub proof fn a_windows_verdict_can_be_trusted(
   collector: Collector,
+  later: [Collector],
   window: Window,
   times: [Int],
   percent: Percent,
   limit: Int,
 ) {
+  require all_follow(later, collector)
   require has_heard(collector, window, none, times)
-  claim if collector.check(window, percent, limit) returns verdict {
+  claim if check(collector, later, window, percent, limit) returns verdict {
     (verdict == :incomplete) == not collector.missing(window).is_empty()
   }
 
-  claim if collector.check(window, percent, limit) returns verdict and verdict != :incomplete {
+  claim if check(collector, later, window, percent, limit) returns verdict
+      and verdict != :incomplete {
     every number in window.first..=window.last {
       collector.keeps(number) and every name: Name { not collector.is_owed(number, name) }
     }
   }
 
-  claim if collector.check(window, percent, limit) returns verdict {
+  claim if check(collector, later, window, percent, limit) returns verdict {
     (if verdict == :met { meets(times, percent, limit) })
       and (if verdict == :missed { not meets(times, percent, limit) })
   }
 
-  if collector.check(window, percent, limit) returns verdict and verdict != :incomplete {
-    a_verdict_is_never_wrong(collector.heard(window), times, percent, limit)
+  if check(collector, later, window, percent, limit) returns verdict and verdict != :incomplete {
+    a_verdict_is_never_wrong(heard(collector, later, window), times, percent, limit)
   }
 }
 
 pub proof fn the_slow_responses_are_between_a_servers_counts(
   collector: Collector,
+  later: [Collector],
   window: Window,
   limit: Int,
   tally: Tally,
   times: [Int],
 ) {
-  require collector.slowest(window, limit) returns tallies and tallies.has(tally)
+  require all_follow(later, collector)
+  require slowest(collector, later, window, limit) returns tallies and tallies.has(tally)
   require has_heard(collector, window, tally.name, times)
 
   spec precision = collector.precision

@@ -73,6 +73,20 @@ pub spec fn Tally.counts(self, precision: Precision, limit: Int, entries: [Entry
     and @possibly_over == partly_over(precision, limit, entries)
 }
 
+// Whether the tally is an earlier one with these buckets added.
+pub spec fn Tally.has_gained(
+  self,
+  earlier: Tally,
+  precision: Precision,
+  limit: Int,
+  added: [Entry],
+) -> Bool {
+  @name == earlier.name
+    and @heard == earlier.heard + total_of(added)
+    and @surely_over == earlier.surely_over + wholly_over(precision, limit, added)
+    and @possibly_over == earlier.possibly_over + partly_over(precision, limit, added)
+}
+
 // Whether this server is listed before the other.
 pub fn Tally.is_slower_than(self, other: Tally) -> Bool {
   if @surely_over != other.surely_over { return @surely_over > other.surely_over }

@@ -60,37 +60,3 @@ proof fn a_window_is_a_run(kept: [Period], window: Window, from: Int, to: Int) {
   prove kept[..from].filter(period => window.has(period.number)).size == 0
   prove kept[to + 1..].filter(period => window.has(period.number)).size == 0
 }
-
-// The entries of the seats that come before this one, in these periods.
-spec fn entries_before(kept: [Period], only: [u8]?, at: Int, place: Int) -> [Entry] {
-  require 0 <= at < kept.size, 0 <= place <= kept[at].seats.size
-
-  entries_in(kept[..at], only) + kept[at].seats[..place].flat_map(seat => seat.entries(only))
-}
-
-// So if part of a window is too many to add up, then so is all of it.
-proof fn a_part_is_no_larger(kept: [Period], only: [u8]?, at: Int, place: Int) {
-  require 0 <= at < kept.size, 0 <= place < kept[at].seats.size
-  claim total_of(entries_before(kept, only, at, place))
-      + total_of(kept[at].seats[place].entries(only))
-    <= total_of(entries_in(kept, only))
-
-  seats = kept[at].seats
-  rest = seats[place + 1..].flat_map(seat => seat.entries(only))
-  prove kept[at].entries(only)
-    == seats[..place].flat_map(seat => seat.entries(only)) + seats[place].entries(only) + rest
-  prove entries_in(kept, only)
-    == entries_in(kept[..at], only) + kept[at].entries(only) + entries_in(kept[at + 1..], only)
-  prove total_of(rest) >= 0 and total_of(entries_in(kept[at + 1..], only)) >= 0
-}
-
-spec fn has_every_name(tallies: Map<Name, Tally>, kept: [Period]) -> Bool {
-  every period in kept {
-    every seat in period.seats { tallies.has(seat.name) }
-  }
-}
-
-// A name that has no tally yet has no entries either.
-spec fn is_tallied(found: Tally?, precision: Precision, limit: Int, entries: [Entry]) -> Bool {
-  if found is some(tally) { tally.counts(precision, limit, entries) } else { entries.size == 0 }
-}

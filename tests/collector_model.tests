@@ -4,6 +4,7 @@ import random
 import ../collector { Collector, Owed, Window }
 import ../percentiles { Problem, Summary, Verdict }
 import ../periods { Name, Roster, copy_name }
+import ../proved
 import ../tally { Tally }
 
 // Only the last of these is never on a roster.
@@ -191,17 +192,36 @@ fn Run.resend_retirements(edit self) {
   expect @rosters() == before
 }
 
-fn Run.ask(edit self) {
+// Makes this many changes between each of a question's steps and the next.
+fn Run.ask(edit self, changes: Size = 0) {
   window = Window { first: @draw_number(-3, 0), last: @draw_number(-2, 1) }
   limit = @draw(times_to_draw)
   name = @draw(names)
-  expect outcome(() => @real.missing(window)) == outcome(() => @model.missing(window))
-  expect outcome(() => @real.heard(window))
-    == outcome(() => summary_of(@model.times(window, names)))
-  expect outcome(() => @real.heard_from(window, name))
-    == outcome(() => summary_of(@model.times(window, [name])))
-  expect outcome(() => @real.check(window, 50, limit)) == outcome(() => @model.check(window, limit))
-  expect outcome(() => @real.slowest(window, limit)) == outcome(() => @model.slowest(window, limit))
+  real = @real
+  model = @model
+  var later: List<Collector> = [real]
+  for _ in window.first..window.last {
+    for _ in 0..changes { @change() }
+    later.push(@real)
+  }
+
+  expect outcome(() => real.missing(window)) == outcome(() => model.missing(window))
+  expect outcome(() => proved.heard(real, later, window))
+    == outcome(() => summary_of(model.times(window, names)))
+  expect outcome(() => proved.heard_from(real, later, window, name))
+    == outcome(() => summary_of(model.times(window, [name])))
+  expect outcome(() => proved.check(real, later, window, 50, limit))
+    == outcome(() => model.check(window, limit))
+  expect outcome(() => proved.slowest(real, later, window, limit))
+    == outcome(() => model.slowest(window, limit))
+}
+
+fn Run.change(edit self) {
+  match @rng.below(6) {
+    0 => @open()
+    1 => @retire()
+    else => @hand_in()
+  }
 }
 
 test "a collector agrees with its model, however reports are delayed and repeated" (seed: u64) {
@@ -226,5 +246,16 @@ test "a collector agrees with its model while servers are retired and come back"
       run.resend_retirements()
       run.ask()
     }
+  }
+}
+
+// Nothing is forgotten here, so every question has to give the model's answer.
+test "a question is answered as of its beginning, whatever changes between its steps" (seed: u64) {
+  keep = Int.max_value()
+  var run = Run { real: Collector(error, keep), model: Model { keep }, rng: random.new(seed) }
+  for _ in 0..20 {
+    for _ in 0..3 { run.open() }
+    for _ in 0..8 { run.hand_in() }
+    run.ask(changes: 6)
   }
 }

@@ -70,6 +70,13 @@ func (o *owner[H]) release() *H {
 
 // read makes a call that leaves the value as it is.
 func (o *owner[H]) read(call func(*H) status) error {
+	return o.whileReading(func(h *H) error {
+		return attempt(func() status { return call(h) })
+	})
+}
+
+// whileReading keeps the value as it is during some work, which may make several calls.
+func (o *owner[H]) whileReading(work func(*H) error) error {
 	if o == nil {
 		return ErrClosed
 	}
@@ -78,7 +85,7 @@ func (o *owner[H]) read(call func(*H) status) error {
 	if o.handle == nil {
 		return ErrClosed
 	}
-	return attempt(func() status { return call(o.handle) })
+	return work(o.handle)
 }
 
 // edit makes a call that changes the value. That call mustn't need memory.

@@ -4,6 +4,7 @@ package percentiles
 import "C"
 
 import (
+	"errors"
 	"time"
 	"unsafe"
 )
@@ -26,14 +27,19 @@ type Owed struct {
 
 // Missing returns each report that a window is still owed, by period and then name.
 func (c *Collector) Missing(window Window) ([]Owed, error) {
-	var result C.percentiles_OwedListOrProblem
-	scratch, err := c.ask(func(scratch *heap, h *collectorHandle) status {
-		return C.percentiles_try_Collector_missing(scratch, h, window.toC(), &result)
-	})
+	scratch, err := newScratch()
 	if err != nil {
 		return nil, err
 	}
 	defer scratch.free()
+
+	var result C.percentiles_OwedListOrProblem
+	err = c.read(func(h *collectorHandle) status {
+		return C.percentiles_try_Collector_missing(scratch.heap, h, window.toC(), &result)
+	})
+	if err != nil {
+		return nil, err
+	}
 	if result.kind != C.percentiles_OwedListOrProblem_ok {
 		return nil, errorOf(C.percentiles_Problem(result.anon0[0]))
 	}
@@ -48,38 +54,49 @@ func (c *Collector) Missing(window Window) ([]Owed, error) {
 // Heard returns a new summary of the responses that everyone reported in a window, even if some
 // reports are missing. It's independent of the collector, and has to be closed.
 func (c *Collector) Heard(window Window) (*Summary, error) {
-	return c.askForSummary(func(scratch *heap, h *collectorHandle, result *C.percentiles_SummaryOrProblem) status {
-		return C.percentiles_try_Collector_heard(scratch, h, window.toC(), result)
+	return c.askForSummary(func(scratch *heap, h *collectorHandle, result *C.percentiles_SumOrProblem) status {
+		return C.percentiles_try_begin_heard(scratch, h, window.toC(), result)
 	})
 }
 
 // HeardFrom is like Heard, for one name on any of the window's rosters. Other names give
 // ErrNotOnRoster.
 func (c *Collector) HeardFrom(window Window, name string) (*Summary, error) {
-	return c.askForSummary(func(scratch *heap, h *collectorHandle, result *C.percentiles_SummaryOrProblem) status {
-		return C.percentiles_try_Collector_heard_from(scratch, h, window.toC(), nameOf(name), result)
+	return c.askForSummary(func(scratch *heap, h *collectorHandle, result *C.percentiles_SumOrProblem) status {
+		return C.percentiles_try_begin_heard_from(scratch, h, window.toC(), nameOf(name), result)
 	})
 }
 
-func (c *Collector) askForSummary(call func(*heap, *collectorHandle, *C.percentiles_SummaryOrProblem) status) (*Summary, error) {
-	var result C.percentiles_SummaryOrProblem
-	scratch, err := c.ask(func(scratch *heap, h *collectorHandle) status { return call(scratch, h, &result) })
+func (c *Collector) askForSummary(begin func(*heap, *collectorHandle, *C.percentiles_SumOrProblem) status) (*Summary, error) {
+	scratch, err := newScratch()
 	if err != nil {
 		return nil, err
 	}
 	defer scratch.free()
-	if result.kind != C.percentiles_SummaryOrProblem_ok {
-		return nil, errorOf(C.percentiles_Problem(result.anon0[0]))
-	}
-	var made handle
-	err = attempt(func() status {
-		return C.percentiles_try_Summary_duplicate(nil, (*handle)(unsafe.Pointer(&result.anon0)), &made)
+
+	var begun C.percentiles_SumOrProblem
+	sum := (*C.percentiles_Sum)(unsafe.Pointer(&begun.anon0))
+	err = c.askInTurns(func(h *collectorHandle) error {
+		err := attempt(func() status { return begin(scratch.heap, h, &begun) })
+		if err == nil && begun.kind != C.percentiles_SumOrProblem_ok {
+			return errorOf(C.percentiles_Problem(begun.anon0[0]))
+		}
+		return err
+	}, func(h *collectorHandle, result *stepResult) status {
+		return C.percentiles_try_Sum_step(scratch.heap, sum, h, result)
 	})
 	if err != nil {
 		return nil, err
 	}
+	var made handle
+	if err := attempt(func() status { return C.percentiles_try_Sum_heard(nil, sum, &made) }); err != nil {
+		return nil, err
+	}
 	return own(made), nil
 }
+
+// errIncomplete stops Check before it reads any reports.
+var errIncomplete = errors.New("incomplete")
 
 // Check says Incomplete if any report that the window is owed is missing. Otherwise it says what
 // the summary from Heard would. It says TooClose with any error, such as a bad target.
@@ -88,14 +105,43 @@ func (c *Collector) Check(window Window, target Target) (Verdict, error) {
 	if !ok {
 		return TooClose, ErrBadPercent
 	}
-	var result C.percentiles_VerdictOrProblem
-	scratch, err := c.ask(func(scratch *heap, h *collectorHandle) status {
-		return C.percentiles_try_Collector_check(scratch, h, window.toC(), share, C.int64_t(target.Limit), &result)
-	})
+	scratch, err := newScratch()
 	if err != nil {
 		return TooClose, err
 	}
 	defer scratch.free()
+
+	limit := C.int64_t(target.Limit)
+	var begun C.percentiles_SumOrNoneOrProblem
+	sum := (*C.percentiles_SumOrNone)(unsafe.Pointer(&begun.anon0))
+	err = c.askInTurns(func(h *collectorHandle) error {
+		err := attempt(func() status {
+			return C.percentiles_try_begin_check(scratch.heap, h, window.toC(), share, limit, &begun)
+		})
+		if err != nil {
+			return err
+		}
+		if begun.kind != C.percentiles_SumOrNoneOrProblem_ok {
+			return errorOf(C.percentiles_Problem(begun.anon0[0]))
+		}
+		if !sum.is_some {
+			return errIncomplete
+		}
+		return nil
+	}, func(h *collectorHandle, result *stepResult) status {
+		return C.percentiles_try_Sum_step(scratch.heap, &sum.value, h, result)
+	})
+	if err == errIncomplete {
+		return Incomplete, nil
+	}
+	if err != nil {
+		return TooClose, err
+	}
+	var result C.percentiles_VerdictOrProblem
+	err = attempt(func() status { return C.percentiles_try_Sum_check(nil, &sum.value, share, limit, &result) })
+	if err != nil {
+		return TooClose, err
+	}
 	if result.kind != C.percentiles_VerdictOrProblem_ok {
 		return TooClose, errorOf(C.percentiles_Problem(result.anon0[0]))
 	}
@@ -112,18 +158,32 @@ type Tally struct {
 // Slowest returns a Tally for each name on any of the window's rosters, heard or not. They're sorted
 // by SurelyOver and then PossiblyOver, both highest first, and then by name.
 func (c *Collector) Slowest(window Window, limit time.Duration) ([]Tally, error) {
-	var result C.percentiles_TallyListOrProblem
-	scratch, err := c.ask(func(scratch *heap, h *collectorHandle) status {
-		return C.percentiles_try_Collector_slowest(scratch, h, window.toC(), C.int64_t(limit), &result)
-	})
+	scratch, err := newScratch()
 	if err != nil {
 		return nil, err
 	}
 	defer scratch.free()
-	if result.kind != C.percentiles_TallyListOrProblem_ok {
-		return nil, errorOf(C.percentiles_Problem(result.anon0[0]))
+
+	var begun C.percentiles_RankingOrProblem
+	ranking := (*C.percentiles_Ranking)(unsafe.Pointer(&begun.anon0))
+	err = c.askInTurns(func(h *collectorHandle) error {
+		err := attempt(func() status {
+			return C.percentiles_try_begin_slowest(scratch.heap, h, window.toC(), C.int64_t(limit), &begun)
+		})
+		if err == nil && begun.kind != C.percentiles_RankingOrProblem_ok {
+			return errorOf(C.percentiles_Problem(begun.anon0[0]))
+		}
+		return err
+	}, func(h *collectorHandle, result *stepResult) status {
+		return C.percentiles_try_Ranking_step(scratch.heap, ranking, h, result)
+	})
+	if err != nil {
+		return nil, err
 	}
-	list := (*C.percentiles_TallyList)(unsafe.Pointer(&result.anon0))
+	var list C.percentiles_TallyList
+	if err := attempt(func() status { return C.percentiles_try_Ranking_slowest(scratch.heap, ranking, &list) }); err != nil {
+		return nil, err
+	}
 	var tallies []Tally
 	for _, tally := range unsafe.Slice(list.data, list.size) {
 		tallies = append(tallies, Tally{
@@ -134,18 +194,4 @@ func (c *Collector) Slowest(window Window, limit time.Duration) ([]Tally, error)
 		})
 	}
 	return tallies, nil
-}
-
-// ask makes a call that reads the collector, and puts its answer in a scratch heap. The caller frees
-// that heap, unless there's an error.
-func (c *Collector) ask(call func(*heap, *collectorHandle) status) (*scratchHeap, error) {
-	scratch, err := newScratch()
-	if err != nil {
-		return nil, err
-	}
-	if err := c.read(func(h *collectorHandle) status { return call(scratch.heap, h) }); err != nil {
-		scratch.free()
-		return nil, err
-	}
-	return scratch, nil
 }
