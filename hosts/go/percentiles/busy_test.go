@@ -113,6 +113,17 @@ func TestNoQuestionLetsChangesPileUp(t *testing.T) {
 	}
 }
 
+// The same question takes about 0.15 s alone.
+func TestAFloodOfReportsDoesNotStarveAQuestion(t *testing.T) {
+	c, calm := anHourOf(t, 60, rosterOf(400), func(Owed) bool { return false }), calmReport(t)
+	keepAsking(t, 16, func() { must(c.Report("web0", 59, calm)) })
+	start := time.Now()
+	expectJudged(t, c, hour, Met)
+	if took := time.Since(start); took > 5*time.Second {
+		t.Errorf("it took %v", took)
+	}
+}
+
 // countOf returns how many responses a question heard, and closes its summary.
 func countOf(heard *Summary, err error) (int64, error) {
 	if err != nil {

@@ -12,8 +12,11 @@ type collectorHandle = C.percentiles_Collector
 
 // A Collector keeps each server's report for the last few periods. Make one with NewCollector. Any
 // number of goroutines may use it at once. A copy of a Collector is another name for the same one.
+//
+// Changes go on while questions run, and each answer is true of one moment during its call.
 type Collector struct {
 	*owner[collectorHandle] // This is nil if NewCollector didn't make it, so it counts as closed.
+	pace                    *pace
 }
 
 // NewCollector returns a collector for summaries that were made for errorPercent. It keeps the
@@ -32,11 +35,12 @@ func NewCollector(errorPercent float64, keep int) (*Collector, error) {
 		return nil, errorOf(C.percentiles_Problem(result.anon0[0]))
 	}
 	made := *(*collectorHandle)(unsafe.Pointer(&result.anon0))
-	return &Collector{newOwner(made, func(h *collectorHandle) { C.percentiles_drop_Collector(h) })}, nil
+	return &Collector{newOwner(made, func(h *collectorHandle) { C.percentiles_drop_Collector(h) }), &pace{}}, nil
 }
 
 // Close frees the collector's memory without waiting for the garbage collector. Later calls return
-// ErrClosed, and closing it again does nothing. Summaries that it returned stay open.
+// ErrClosed, as may a question that's still running, and closing it again does nothing. Summaries
+// that it returned stay open.
 func (c *Collector) Close() { c.close() }
 
 // Open starts a period, whose number can't be negative and has to be above any opened before. The
@@ -46,7 +50,7 @@ func (c *Collector) Open(period int64, roster []string) error {
 	var seats C.percentiles_Roster
 	var room C.percentiles_Room
 	var result C.percentiles_NothingOrProblem
-	err := c.prepareAndEdit(func(h *collectorHandle) error {
+	err := c.change(func(h *collectorHandle) error {
 		if err := makeRoster(roster, &seats); err != nil {
 			return err
 		}
@@ -103,7 +107,7 @@ var errRepeat = errors.New("repeat")
 func (c *Collector) Report(name string, period int64, data []byte) (isRepeat bool, err error) {
 	var report C.percentiles_Report
 	var result C.percentiles_NothingOrProblem
-	err = c.prepareAndEdit(func(h *collectorHandle) error {
+	err = c.change(func(h *collectorHandle) error {
 		return makeReport(h, name, period, data, &report)
 	}, func(h *collectorHandle) status {
 		return C.percentiles_try_Collector_file(nil, h, nameOf(name), C.int64_t(period),
@@ -153,7 +157,7 @@ func makeReport(h *collectorHandle, name string, period int64, data []byte, repo
 // (ErrBadRoster). So sending a successful retirement again never changes anything.
 func (c *Collector) Retire(name string, first int64) (writtenOff int, err error) {
 	var result C.percentiles_IntOrProblem
-	err = c.edit(func(h *collectorHandle) status {
+	err = c.change(func(*collectorHandle) error { return nil }, func(h *collectorHandle) status {
 		return C.percentiles_try_Collector_retire(nil, h, nameOf(name), C.int64_t(first), &result)
 	})
 	if err != nil {

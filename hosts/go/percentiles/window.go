@@ -34,8 +34,8 @@ func (c *Collector) Missing(window Window) ([]Owed, error) {
 	defer scratch.free()
 
 	var result C.percentiles_OwedListOrProblem
-	err = c.read(func(h *collectorHandle) status {
-		return C.percentiles_try_Collector_missing(scratch.heap, h, window.toC(), &result)
+	err = c.takeTurn(func(h *collectorHandle) error {
+		return attempt(func() status { return C.percentiles_try_Collector_missing(scratch.heap, h, window.toC(), &result) })
 	})
 	if err != nil {
 		return nil, err
