@@ -1,6 +1,6 @@
 // The rules in NOTES.md, stated about the response times themselves, which a summary doesn't keep.
 
-part proved_questions, proved_windows, proved_retiring, proofs/ranks, proofs/reports
+part proved_questions, proved_windows, proved_retiring, proofs/ranks, proofs/reports, proofs/steps
 
 import ./buckets { Precision, Time }
 import ./collector { Collector, Owed, Window, is_filed, is_in_order, is_retired }

@@ -26,6 +26,89 @@ pub spec fn recalls(after: Period, before: Period, moment: Int) -> Bool {
     and every name: Name { after.entries_at(moment, name) == before.entries(name) }
 }
 
+pub proof fn a_collector_follows_itself(asked: Collector) {
+  claim follows(asked, asked)
+
+  prove every period in asked.periods() { recalls(period, period, asked.accepted) } by {
+    all_is_heard_by_now(period, asked.accepted, none)
+    prove every name: Name {
+      period.entries_at(asked.accepted, name) == period.entries(name)
+    } by {
+      all_is_heard_by_now(period, asked.accepted, name)
+    }
+  }
+}
+
+// It goes on following through each of the three calls that edit a collector.
+pub fn a_new_period_disturbs_no_question(
+  take now: Collector,
+  asked: Collector,
+  number: Int,
+  take roster: Roster,
+) -> ProofOnly<Bool> {
+  proved require follows(now, asked)
+  claim result
+
+  now.open(number, roster, now.room()) catch _ {}
+  proof_only(follows(now, asked))
+}
+
+pub fn a_report_disturbs_no_question(
+  take now: Collector,
+  asked: Collector,
+  name: [u8],
+  number: Int,
+  report: Report,
+) -> ProofOnly<Bool> {
+  proved require follows(now, asked)
+  claim result
+
+  spec before = now
+  spec filed = report.numbered(now.accepted)
+  spec moment = asked.accepted
+  now.file(name, number, report) catch _ { return proof_only(follows(now, asked)) }
+  prove every at, period in before.periods() {
+    keeps_the_past(period, now.periods()[at], moment)
+  } by {
+    filing_keeps_the_past(before.periods(), now.periods(), number, name, filed, at, moment, none)
+    prove every only: Name {
+      now.periods()[at].entries_at(moment, only) == period.entries_at(moment, only)
+    } by {
+      filing_keeps_the_past(before.periods(), now.periods(), number, name, filed, at, moment, only)
+    }
+  }
+
+  proof still_follows(before, now, asked)
+  proof_only(follows(now, asked))
+}
+
+pub fn a_retirement_disturbs_no_question(
+  take now: Collector,
+  asked: Collector,
+  name: [u8],
+  first: Int,
+) -> ProofOnly<Bool> {
+  proved require follows(now, asked)
+  claim result
+
+  spec before = now
+  spec moment = asked.accepted
+  _ = now.retire(name, first) catch _ { return proof_only(follows(now, asked)) }
+  prove every at, period in before.periods() {
+    keeps_the_past(period, now.periods()[at], moment)
+  } by {
+    retiring_keeps_a_periods_entries(period, now.periods()[at], name, first, moment, none)
+    prove every only: Name {
+      now.periods()[at].entries_at(moment, only) == period.entries_at(moment, only)
+    } by {
+      retiring_keeps_a_periods_entries(period, now.periods()[at], name, first, moment, only)
+    }
+  }
+
+  proof still_follows(before, now, asked)
+  proof_only(follows(now, asked))
+}
+
 pub spec fn all_follow(later: [Collector], asked: Collector) -> Bool {
   every now in later { follows(now, asked) }
 }
@@ -35,6 +118,15 @@ pub spec fn stays_kept(asked: Collector, later: [Collector], window: Window) -> 
   asked.covers(window) and every at, now in later {
     window.first + at > window.last or now.keeps(window.first + at)
   }
+}
+
+fn as_found(asked: Collector, later: [Collector], at: Int) -> read Collector {
+  proved require all_follow(later, asked), at >= 0
+  claim follows(result, asked)
+  claim identical(result, if at < later.size { later[at] } else { asked })
+
+  proof a_collector_follows_itself(asked)
+  if at < later.size { later[at] } else { asked }
 }
 
 fn add_up(edit sum: Sum, asked: Collector, later: [Collector], window: Window) fails Problem {
@@ -49,9 +141,19 @@ fn add_up(edit sum: Sum, asked: Collector, later: [Collector], window: Window) f
     sum.summary.precision == asked.precision and is_sum_of(sum.summary, entries)
   }
 
+  proof a_window_has_each_number(asked, window)
   var at = 0, is_done = false
   while not is_done {
-    is_done = sum.step(later.get(at) else asked)
+    invariant 0 <= at <= kept.size and is_done == (at == kept.size)
+    invariant sum.progress.is_at(asked, window, at) and is_kept_for(later, window, at)
+    invariant sum.only == old sum.only and sum.summary.precision == asked.precision
+    invariant is_sum_of(sum.summary, entries_in(kept[..at], old sum.only))
+    decreases kept.size - at
+
+    now = as_found(asked, later, at)
+    proof a_step_recalls_its_period(now, asked, window, at)
+    proof one_more_period(kept, at, old sum.only)
+    is_done = sum.step(now)
     at += 1
   }
 }
@@ -129,6 +231,62 @@ pub spec fn has_room_for_each(kept: [Period]) -> Bool {
   }
 }
 
+// Whether each name on these rosters has the tally of the first `done` periods.
+spec fn is_tallied(
+  tallies: Map<Name, Tally>,
+  precision: Precision,
+  limit: Int,
+  kept: [Period],
+  done: Int,
+) -> Bool {
+  require 0 <= done <= kept.size
+
+  has_just_the_names(tallies, kept) and every name, tally in tallies {
+    tally.counts(precision, limit, entries_in(kept[..done], name))
+  }
+}
+
+fn rank_one_more(
+  edit ranking: Ranking,
+  now: Collector,
+  asked: Collector,
+  window: Window,
+  at: Int,
+) -> Bool fails Problem {
+  spec kept = asked.within(window)
+
+  proved require follows(now, asked), asked.covers(window), 0 <= at < asked.within(window).size
+  proved require ranking.progress.is_at(asked, window, at)
+  proved require is_tallied(
+    ranking.tallies,
+    asked.precision,
+    ranking.limit,
+    asked.within(window),
+    at,
+  )
+  claim if now.keeps(window.first + at) { succeeds or not has_room_for_each(kept) } else { fails }
+  claim if succeeds {
+    ranking.progress.is_at(asked, window, at + 1) and result == (at + 1 == kept.size)
+  }
+
+  claim ranking.limit == old ranking.limit
+  claim if succeeds {
+    is_tallied(ranking.tallies, asked.precision, ranking.limit, kept, at + 1)
+  }
+
+  proof a_window_has_each_number(asked, window)
+  proof a_step_recalls_its_period(now, asked, window, at)
+  prove every name: Name {
+    entries_in(kept[..at + 1], name) == entries_in(kept[..at], name) + kept[at].entries(name)
+      and total_of(entries_in(kept[..at], name)) + total_of(kept[at].entries(name))
+        <= total_of(entries_in(kept, name))
+  } by {
+    one_more_period(kept, at, name)
+  }
+
+  ranking.step(now)
+}
+
 fn ranked(asked: Collector, later: [Collector], window: Window, limit: Int) -> Ranking
     fails Problem {
   proved require all_follow(later, asked)
@@ -145,9 +303,16 @@ fn ranked(asked: Collector, later: [Collector], window: Window, limit: Int) -> R
   }
 
   var ranking = questions.begin_slowest(asked, window, limit)
+  proof a_window_has_each_number(asked, window)
   var at = 0, is_done = false
   while not is_done {
-    is_done = ranking.step(later.get(at) else asked)
+    invariant 0 <= at <= kept.size and is_done == (at == kept.size)
+    invariant ranking.progress.is_at(asked, window, at) and is_kept_for(later, window, at)
+    invariant ranking.limit == limit
+      and is_tallied(ranking.tallies, asked.precision, limit, kept, at)
+    decreases kept.size - at
+
+    is_done = rank_one_more(edit ranking, as_found(asked, later, at), asked, window, at)
     at += 1
   }
 

@@ -1,4 +1,4 @@
-// The rules in NOTES.md about who is missing once a server is retired.
+// The rules in NOTES.md about who is missing once a server is retired, and about retiring it twice.
 
 part of proved
 
@@ -10,6 +10,7 @@ pub spec fn is_excused(collector: Collector, name: [u8], first: Int) -> Bool {
 // A retirement excuses its own server from that period on, and changes nothing else that's owed.
 pub fn retire(edit collector: Collector, name: [u8], first: Int) -> Size fails Problem {
   claim if succeeds { is_excused(collector, name, first) }
+  claim if succeeds { is_spent(collector, name, first) }
   claim every number: Int {
     every other: Name {
       if other != name or number < first {
@@ -84,4 +85,63 @@ pub fn no_retirement_brings_a_server_back(
 
   _ = collector.retire(other, number) catch _ {}
   proof_only(is_excused(collector, name, first))
+}
+
+// Whether a retirement can never succeed from now on. `retire` claims that of each that has.
+pub spec fn is_spent(collector: Collector, name: [u8], first: Int) -> Bool {
+  not collector.could_open(first) and every period in collector.periods() {
+    period.number != first or not period.is_serving(name)
+  }
+}
+
+pub fn a_spent_retirement_changes_nothing(edit collector: Collector, name: [u8], first: Int) -> Size
+    fails Problem {
+  proved require is_spent(collector, name, first)
+  claim fails and identical(collector, old collector)
+
+  collector.retire(name, first)
+}
+
+// It stays spent through each of the three calls, even if the server is on the new roster.
+pub fn no_new_period_renews_a_retirement(
+  take collector: Collector,
+  name: [u8],
+  first: Int,
+  number: Int,
+  take roster: Roster,
+) -> ProofOnly<Bool> {
+  proved require is_spent(collector, name, first)
+  claim result
+
+  collector.open(number, roster, collector.room()) catch _ {}
+  proof_only(is_spent(collector, name, first))
+}
+
+pub fn no_report_renews_a_retirement(
+  take collector: Collector,
+  name: [u8],
+  first: Int,
+  sender: [u8],
+  number: Int,
+  take report: Report,
+) -> ProofOnly<Bool> {
+  proved require is_spent(collector, name, first)
+  claim result
+
+  collector.file(sender, number, report) catch _ {}
+  proof_only(is_spent(collector, name, first))
+}
+
+pub fn no_retirement_renews_another(
+  take collector: Collector,
+  name: [u8],
+  first: Int,
+  other: [u8],
+  number: Int,
+) -> ProofOnly<Bool> {
+  proved require is_spent(collector, name, first)
+  claim result
+
+  _ = collector.retire(other, number) catch _ {}
+  proof_only(is_spent(collector, name, first))
 }

@@ -56,7 +56,9 @@ pub fn opening_a_period_changes_no_windows_times(
 // Makes the calls that a host does to hand in a report, and returns whether it was a repeat.
 pub fn hand_in(edit collector: Collector, name: [u8], number: Int, data: [u8]) -> Bool
     fails Problem {
-  spec is_new = is_report(data, old collector.precision) and (old collector).is_owed(number, name)
+  spec is_new = is_report(data, old collector.precision)
+    and (old collector).is_owed(number, name)
+    and old collector.accepted < Int.max_value()
 
   // A report that's owed is always accepted, and nothing else changes anything.
   claim (succeeds and not result) == is_new
@@ -86,6 +88,7 @@ pub fn a_report_counts_once_in_each_window_that_has_it(
 
   spec before = collector.periods()
   spec is_counted = collector.is_owed(number, name)
+    and collector.accepted < Int.max_value()
     and server.precision == collector.precision
     and window.has(number)
     and (only is none or only == name)
@@ -95,8 +98,9 @@ pub fn a_report_counts_once_in_each_window_that_has_it(
   }
 
   report = vetted else return proof_only(not is_counted)
-  collector.file(name, number, report.duplicate()) catch _ { return proof_only(false) }
-  proof filing_adds_entries(before, collector.periods(), number, name, report, window, only)
+  spec filed = report.numbered(collector.accepted)
+  collector.file(name, number, report.duplicate()) catch _ { return proof_only(not is_counted) }
+  proof filing_adds_entries(before, collector.periods(), number, name, filed, window, only)
   proof_only(has_heard(collector, window, only, if is_counted { earlier + times } else { earlier }))
 }
 
@@ -129,7 +133,7 @@ pub proof fn what_was_heard_summarizes_the_times(
   times: [Int],
 ) {
   require all_follow(later, collector)
-  require collector.covers(window), times.size <= Int.max_value()
+  require stays_kept(collector, later, window), times.size <= Int.max_value()
   claim if has_heard(collector, window, none, times) {
     summarizes(heard(collector, later, window), times)
   }

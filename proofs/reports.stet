@@ -110,11 +110,7 @@ proof fn retiring_keeps_entries(
   if before.size > 0 {
     last = before.size - 1
     retiring_keeps_entries(before[..last], after[..last], name, first, window, only)
-    filter_flat_map(
-      before[last].seats,
-      seat => seat.name != name or seat.report is not none,
-      seat => seat.entries(only),
-    )
+    retiring_keeps_a_periods_entries(before[last], after[last], name, first, 0, only)
     entries_around(before, last, window, only)
   }
 }
