@@ -50,49 +50,52 @@ func (c *Collector) askInTurns(begin func(*collectorHandle) error, step func(*co
 // every question take a turn between one change and the next, so a run of reports would get slower
 // with each dashboard. So questions pause for a part of the time that they've made changes wait.
 type pace struct {
-	changing    sync.Mutex // Changes queue here, so that waiting for each other earns no pause.
-	earned      time.Duration
-	pausedUntil time.Time // The collector's lock guards this and earned.
+	turns    sync.RWMutex // A turn holds this to read, and a change or a pause holds it to write.
+	changing sync.Mutex   // This guards the rest. Waiting here for another change earns no pause.
+	earned   time.Duration
+	isPaused bool
 }
 
 const (
-	waitPerPause  = 4                // Changes get at least a fifth of the time, if they want it.
-	shortestPause = time.Millisecond // A shorter sleep can take this long anyway.
+	waitPerPause  = 4                // Changes get a fifth of the time, if they want it.
+	shortestPause = time.Millisecond // A shorter timer can take this long anyway.
 )
 
-func (p *pace) noteWait(wait time.Duration) {
-	if p.earned += wait / waitPerPause; p.earned >= shortestPause {
-		p.pausedUntil, p.earned = time.Now().Add(p.earned), 0
-	}
-}
-
-// change is like prepareAndEdit, and notes how long it waited for questions.
+// change is like prepareAndEdit, but may leave the questions paused for the changes that follow.
 func (c *Collector) change(prepare func(*collectorHandle) error, call func(*collectorHandle) status) error {
 	if c.owner == nil {
 		return ErrClosed
 	}
-	c.pace.changing.Lock()
-	defer c.pace.changing.Unlock()
-	start := time.Now()
-	return c.prepareAndEdit(func(h *collectorHandle) error {
-		c.pace.noteWait(time.Since(start))
-		return prepare(h)
-	}, call)
+	p := c.pace
+	p.changing.Lock()
+	defer p.changing.Unlock()
+	if !p.isPaused {
+		start := time.Now()
+		p.turns.Lock()
+		if p.earned += time.Since(start) / waitPerPause; p.earned >= shortestPause {
+			time.AfterFunc(p.earned, p.resume)
+			p.isPaused, p.earned = true, 0
+		} else {
+			defer p.turns.Unlock()
+		}
+	}
+	return c.prepareAndEdit(prepare, call)
 }
 
-// takeTurn is like whileReading, but sits out any pause. It only sits out one, so changes can't keep
-// a question waiting for ever.
+// resume ends a pause. Every question that's waiting then has a turn before the next change.
+func (p *pace) resume() {
+	p.changing.Lock()
+	defer p.changing.Unlock()
+	p.isPaused = false
+	p.turns.Unlock()
+}
+
+// takeTurn is like whileReading, but sits out any pause.
 func (c *Collector) takeTurn(work func(*collectorHandle) error) error {
-	var pause time.Duration
-	err := c.whileReading(func(h *collectorHandle) error {
-		if pause = time.Until(c.pace.pausedUntil); pause > 0 {
-			return nil
-		}
-		return work(h)
-	})
-	if pause <= 0 {
-		return err
+	if c.owner == nil {
+		return ErrClosed
 	}
-	time.Sleep(pause)
+	c.pace.turns.RLock()
+	defer c.pace.turns.RUnlock()
 	return c.whileReading(work)
 }
