@@ -9,6 +9,7 @@ import (
 	"runtime"
 	"slices"
 	"strings"
+	"sync"
 	"testing"
 	"time"
 
@@ -200,6 +201,48 @@ func TestRetiringNeedsNoMemoryAndFreesTheName(t *testing.T) {
 	expectHeld(t, "after a refusal", after)
 	c.Close()
 	expectHeld(t, "after Close", atFirst)
+}
+
+var longQuestions = map[string]func(*percentiles.Collector, percentiles.Window) error{
+	"Heard":     func(c *percentiles.Collector, w percentiles.Window) error { return closing(c.Heard(w)) },
+	"HeardFrom": func(c *percentiles.Collector, w percentiles.Window) error { return closing(c.HeardFrom(w, "a")) },
+	"Check":     func(c *percentiles.Collector, w percentiles.Window) error { return errorIn(c.Check(w, usualTarget)) },
+	"Slowest":   func(c *percentiles.Collector, w percentiles.Window) error { return errorIn(c.Slowest(w, 5)) },
+}
+
+func TestALongQuestionTakesNoMoreMemoryAndLeaksNoneIfItIsCutShort(t *testing.T) {
+	const periods = 5000
+	message, all := must(summaryOf(t, 1, spread(10)).Bytes()), percentiles.Window{First: 0, Last: periods - 1}
+	for name, ask := range longQuestions {
+		before, c := held(), must(percentiles.NewCollector(1, periods))
+		for period := range int64(periods) {
+			expectError(t, c.Open(period, []string{"a"}), nil)
+			must(c.Report("a", period, message))
+		}
+		short := peakDuring(func() { expectError(t, ask(c, bothPeriods), nil) })
+		if long := peakDuring(func() { expectError(t, ask(c, all), nil) }); long > short {
+			t.Errorf("%s took %d bytes for two periods, and %d for them all", name, short, long)
+		}
+
+		var group sync.WaitGroup
+		for range 4 {
+			group.Add(1)
+			go func() {
+				defer group.Done()
+				var err error
+				for err == nil {
+					err = ask(c, all)
+				}
+				if !errors.Is(err, percentiles.ErrClosed) {
+					t.Errorf("%s gave %v", name, err)
+				}
+			}()
+		}
+		time.Sleep(5 * time.Millisecond)
+		c.Close()
+		group.Wait()
+		expectHeld(t, "after closing during "+name, before)
+	}
 }
 
 func TestALongRunHoldsOnlyItsReports(t *testing.T) {
