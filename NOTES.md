@@ -19,6 +19,8 @@ None.
 13. Once a server is retired, it's never missing from that period or a later one, until I put it on a new roster.
 14. Retiring a server never changes what another server owes.
 15. Sending a successful retirement again never changes anything.
+16. However often my dashboards ask, reports don't pile up behind them.
+17. Every answer is true of the collector at one moment during that call, whatever else is going on.
 
 ## Other rules
 - A summary uses the coarsest buckets that keep it within its error, so its real error is a power of two: asking for 1% gives 1/128. Two summaries merge if their errors lead to the same buckets, as 1% and 1.5% do.
@@ -32,7 +34,7 @@ None.
 - A window with a report missing is incomplete, even if what was heard is empty or too many to add up.
 - Who is slow adds up each server by itself, so it's only refused as too many if one server's responses pass 2^63 - 1.
 - Reports are compared by their bytes, so other bytes for the same counts are a conflict.
-- A report whose own counts pass 2^63 - 1 is refused with `ErrTooMany`, and its server stays missing.
+- A report whose own counts pass 2^63 - 1 is refused with `ErrTooMany`, and its server stays missing. So is any new report once a collector has accepted 2^63 - 1 of them.
 - Retiring a server that has reported for every period from the first one on succeeds, and writes off nothing.
 - A retirement is only a repeat if its first period is the same. A server that was retired from 1, and stayed on 2 by having reported, can still be retired from 2.
 - fleetwatch pages as soon as a server is unheard, and judges the period again if its report comes late or it's retired. It only retires a server that it's told was switched off.

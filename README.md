@@ -90,7 +90,24 @@ A summary takes 30 KB of memory at 1%, and 3.3 MB at 0.01%, however much it hold
 
 A question that would add up more than 2^63 - 1 responses gives `ErrTooMany`. What's said above about goroutines, copies, closing and running out of memory goes for a collector too, except that its questions need memory while they run: a summary's worth (twice that for `Heard` and `HeardFrom`), a merge's, and room for any list that they return.
 
-A collector holds its reports' bytes, its rosters' names, and about 60 bytes more for each name and each period. A retired name is freed at once, and its 60 bytes when the period is forgotten. Sixty periods of forty 2.7 KB reports take 6.7 MB, and a verdict on them all takes about 17 ms.
+A collector holds its reports' bytes, its rosters' names, and about 70 bytes more for each name and each period. A retired name is freed at once, and its 70 bytes when the period is forgotten. Sixty periods of forty 2.7 KB reports take 6.7 MB, and a verdict on them all takes about 17 ms.
+
+### Questions and changes at once
+Each answer is true of the collector at one moment during its call, so a report that comes while a question runs is left for the next one.
+
+A question reads its window in turns, oldest period first. A turn is about a millisecond, or one period's reports or one pass over the window's rosters if that takes longer. `Open`, `Report`, `Retire` and `Close` only wait for the turns that are under way, and a run of changes gets about a fifth of the time, however many goroutines are asking. With three judging a day of forty servers at 0.1% without a pause, a new period's reports go in within about 20 ms.
+
+A question keeps nothing alive. One that's running gives `ErrClosed` if the collector is closed, and `ErrNotKept` if a period is forgotten before it has been read, which takes at least two calls of `Open` during it.
+
+### Limits, and what a daemon can do
+The first three leave responses out of a verdict, so they can turn missed into met.
+
+| Limit | What to do |
+|-|-|
+| A report that `Retire` wrote off is refused if it comes later, with `ErrNotOnRoster`. | Only retire a server once it's off and its last report has had time to come, or retire it from the period after its last. If one does come, page someone, or merge it into a summary from `Heard` and judge that. |
+| A server that restarts within a period has its second report refused, with `ErrConflict`, and the verdict leaves it out. | Send one report for each period: save the summary's `Bytes` on shutdown, and `Merge` them on starting. Treat `ErrConflict` as a sign that the period's verdict is partial. |
+| One negative time gets its batch refused, with `ErrNegativeTime`, and the verdict leaves that batch out. | Time responses with a monotonic clock. On that error, take out the negative times and record the rest again. |
+| After a period number that's far too high, every lower one is refused, and the only way back is a new collector. | Check each number against the last before `Open`. To recover, make a new collector, open its periods, and hand in any reports that you still have. |
 
 ## What's proved
 These hold for every input to the Stet library. The Go package that calls it is only tested.
@@ -100,6 +117,7 @@ A summary counts times in *buckets*, each of which is a narrow range of times. T
 **Summaries** (proved.stet, percentiles.stet and wire.stet)
 - Every percentile is within the error that you asked for. Both it and the true one are from `AtLeast` to `AtMost`, which are at most twice the error apart.
 - A target that's called met was met, and one that's called missed was missed. It's only too close to call if the limit is in the same bucket as the true percentile, and so within twice the error of it.
+- A target of 1% or less is refused, so none is ever met if 99 responses in 100 were over its limit.
 - Recording a batch, or merging a summary's bytes, counts each of its times exactly once. Clearing a summary forgets them all.
 - Summaries of the same times at the same accuracy are identical, whatever order of records and merges made them.
 - A valid error or batch is always accepted, and so are bytes from a summary of the same accuracy, unless the count would pass 2^63 - 1. A valid question is always answered, unless the summary is empty.
@@ -108,34 +126,38 @@ A summary counts times in *buckets*, each of which is a narrow range of times. T
 
 **A collector's periods and reports** (collector.stet and proved_retiring.stet)
 - A new period is owed a report by exactly the names on its roster. Only the oldest period is forgotten, and only when there's one too many. A number that doesn't rise and a bad roster are refused, and change nothing. That every good roster is accepted is only tested.
-- An intact report of the same accuracy is always accepted if it's owed, unless it has more than 2^63 - 1 responses. It counts only for its own server and period.
+- An intact report of the same accuracy is always accepted if it's owed, unless it has more than 2^63 - 1 responses, or the collector has already accepted that many reports. It counts only for its own server and period.
+- A report is refused as not open yet exactly if its period's number could still be opened.
 - A server's first report for a period stands, and only the same bytes are a repeat. A report's faults are checked in the order above, though which error bad bytes get is only tested.
-- A retirement takes a name off just those rosters, from its period on, where its report is missing, and returns how many they were. It's refused for exactly the three reasons above, with those errors and in that order, and then changes nothing.
+- A retirement takes a name off just those rosters, from its period on, where its report is missing, and returns how many they were. It's refused for exactly the reasons above, with those errors and in that order, and then changes nothing.
 - Once a server is retired, it's never missing from that period or a later one, until a period is opened with its name. Retiring it never changes what another server owes, or what it owes for earlier periods.
+- Once a retirement has succeeded, the same one is always refused and changes nothing, whatever periods, reports and retirements have come since.
 
-**A collector's answers** (collector.stet and proved_windows.stet)
+**A collector's answers** (collector.stet, proved_questions.stet and proved_windows.stet)
+- These hold of the collector as it was when the question began, whatever periods, reports and retirements come between its turns.
 - A window's times, for everyone or for one name, are those of each accepted report once, whenever the reports came. Repeats, refusals, retirements and new periods don't change them while the window is kept. `Heard` and `HeardFrom` give the summary of those times.
 - `Missing` lists exactly what's owed, by period and then name. A window is incomplete exactly if something is on that list.
 - A window with nothing missing gets its summary's verdict, so met and missed are true of the reports that were accepted. **A report that `Retire` wrote off isn't among them, and is refused if it comes later.** So retiring a server too soon can turn what would have been missed into met.
 - `Slowest` lists each name on the window's rosters once, by `SurelyOver` and then `PossiblyOver`, highest first, and then by name. The number of its heard responses that were really over the limit is between those two counts. They differ only by responses in the limit's own bucket.
-- A valid question is answered exactly if its window runs forwards and all of it is kept. The exceptions are too many responses to add up, and a verdict on a complete window that has none.
+- A valid question is answered exactly if its window runs forwards and all of it is kept. The exceptions are too many responses to add up, a verdict on a complete window that has none, and a period that's forgotten before the question has read it.
 
 **Both**
 - No input makes the library panic or loop forever. It can still run out of memory, but not while it's changing a summary or a collector.
 
-The proofs stop at the library's C interface. There, merging, opening a period and handing in a report each take several calls, which the Go package has to make in the right order. The proofs trust Stet's compiler, the C that it generates, and the claims of its standard library, which has the encoding and the checksum. Those that compare an answer with the sorted times cover up to 2^48 times, which is the most that a list can hold.
+The proofs stop at the library's C interface. There, merging, opening a period, handing in a report and every window's question but `Missing` each take several calls, which the Go package has to make in the right order. The proofs trust Stet's compiler, the C that it generates, and the claims of its standard library, which has the encoding and the checksum. Those that compare an answer with the sorted times cover up to 2^48 times, which is the most that a list can hold.
 
 ## What's only tested
 `stet test --scripts` runs all of these.
 - **That the Go package passes numbers on exactly.** The tests have answers that change with one nanosecond of a time or a limit, or one millionth of a percent. Every percentage of six places is tried in the conversion from a float.
 - **Its locking, `Drain` and errors,** including which error each refusal gives, and goroutines that race to hand in the same reports, or to retire a server while it reports.
+- **That questions don't hold up changes.** Hundreds of reports or retirements go in within 5 s while sixteen goroutines ask any one kind of question, and a flood of reports doesn't starve a question. A busy collector's answers are also compared with those that a quiet one gives at each moment.
 - **That a collector agrees with a model** that keeps every time, over drawn runs of periods, reports, retirements and questions (tests/collector_model.tests).
-- **Memory** (hosts/go/memorytest). An allocator that counts shows that finished and refused calls leave nothing behind, that `Close` and the garbage collector free a summary or a collector, but not while a copy can still use it, and that a summary and a merge take what's said above, with a few forged lengths for the merge. It counts each call's scratch record too, and a collector's size over 1,000 periods. It also fails each allocation of every call in turn, which has to give `ErrAborted` and leave the summary or collector and the library's memory as they were.
+- **Memory** (hosts/go/memorytest). An allocator that counts shows that finished and refused calls leave nothing behind, that `Close` and the garbage collector free a summary or a collector, but not while a copy can still use it, and that a summary and a merge take what's said above, with a few forged lengths for the merge. It counts each call's scratch record too, and a collector's size over 1,000 periods. A long window's question takes no more than a short one's, and leaks nothing if `Close` cuts it short. It also fails each allocation of every call in turn, which has to give `ErrAborted` and leave the summary or collector and the library's memory as they were.
 - **That a summary which is cut short or added to is refused.** Damage to several bytes has about one chance in four billion of passing the checksum.
 - **That fleetwatch's verdict is true of the whole fleet,** and that it pages for a missed target, even if messages are damaged, lost or repeated. One run shows it paging about a server that has gone, retiring it and getting a verdict.
 - **That the format stays the same from one build to the next.** tests/other_builds.tests has the first build's messages, which this one has to send for the same times, and read as the same percentiles.
 
-The speeds above were measured by hand, and a test only checks that a verdict on sixty periods takes under a second.
+The speeds above were measured by hand, and tests only check those 5 s, and that a verdict on sixty periods takes under a second.
 
 ## What's checked at run time
-The Go package refuses a closed summary or collector, and a float that isn't a percentage of six places. The library checks the other arguments, and each message's checksum and contents. A roster's names are checked to be in order after they're sorted, and the C interface checks that the room and the roster position that the Go package passes are large enough and in range. No other promise relies on the library testing its own answer.
+The Go package refuses a closed summary or collector, and a float that isn't a percentage of six places. The library checks the other arguments, and each message's checksum and contents. A roster's names are checked to be in order after they're sorted, and the C interface checks that the room and the roster position that the Go package passes are large enough and in range, and that a question isn't taken past its last period. No other promise relies on the library testing its own answer.
