@@ -225,6 +225,7 @@ fn empty_tallies(kept: [Period]) -> Map<Name, Tally> {
 
   var tallies = Map<Name, Tally>()
   for at, period in kept {
+    // In both loops, each name so far has an empty tally, and no stranger has one.
     invariant has_every_name(tallies, kept[..at])
     invariant every name, tally in tallies {
       tally.name == name and tally.heard == 0 and is_listed(kept, name)

@@ -15,11 +15,4 @@ proof fn a_part_is_no_larger(period: Period, moment: Int, only: [u8]?, place: In
   claim total_of(entries_before(period, moment, only, place))
       + total_of(period.seats[place].entries_at(moment, only))
     <= total_of(period.entries_at(moment, only))
-
-  rest = period.seats[place + 1..].flat_map(seat => seat.entries_at(moment, only))
-  prove period.entries_at(moment, only)
-    == entries_before(period, moment, only, place)
-      + period.seats[place].entries_at(moment, only)
-      + rest
-  prove total_of(rest) >= 0
 }
