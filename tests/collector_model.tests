@@ -1,4 +1,5 @@
-// Compares a collector with a slow model, which keeps every time and follows the ticket's words.
+// Compares a collector with a slow model, which keeps every time. The model is written from the
+// rules in README.md and NOTES.md, and not from the collector's code.
 
 import random
 import ../collector { Collector, Owed, Window }
@@ -70,7 +71,7 @@ fn Model.retire(edit self, name: Str, first: Int) -> Size fails Problem {
   if @retirements.any(it => it.0 == name and it.1 == first) { fail :not_on_roster }
   listing = @opened.filter(it => it.number >= first and it.roster.any(other => other == name))
 
-  // An accepted report has to go on counting (rule 10 in NOTES.md).
+  // A server stays on each roster that it has reported for, since its report has to go on counting.
   unheard = listing.map(it => it.number).filter(number => not @has_heard(number, name))
   var after = @opened
   for edit period in after {
