@@ -16,10 +16,7 @@ import (
 	"fleetwide/percentiles"
 )
 
-var (
-	usualTarget = percentiles.Target{Percent: 99, Limit: 250 * time.Millisecond}
-	bothPeriods = percentiles.Window{First: 1, Last: 2}
-)
+var bothPeriods = percentiles.Window{First: 1, Last: 2}
 
 // collectorWith returns a full collector, whose next period needs more room. It has periods 1 and 2,
 // and is only owed b's report for 2.
@@ -32,13 +29,6 @@ func collectorWith(t *testing.T, message []byte) *percentiles.Collector {
 	}
 	must(c.Report("b", 1, message))
 	return c
-}
-
-func closing(s *percentiles.Summary, err error) error {
-	if err == nil {
-		s.Close()
-	}
-	return err
 }
 
 // answersOf returns all that a caller can find out about each of a collector's periods.

@@ -10,12 +10,6 @@ import (
 	"fleetwide/percentiles"
 )
 
-// copyOf copies a value in one of the ways that `go vet` doesn't notice.
-func copyOf[T any](value *T) *T {
-	copied := *value
-	return &copied
-}
-
 func TestACopyOfAClosedSummaryDoesNotJudgeAnotherOnesTimes(t *testing.T) {
 	original := summaryOf(t, 1, []time.Duration{time.Minute})
 	copied := copyOf(original)

@@ -1,70 +1,12 @@
 package memorytest
 
 import (
-	"encoding/binary"
-	"errors"
-	"hash/crc32"
 	"runtime"
-	"slices"
 	"testing"
 	"time"
 
 	"fleetwide/percentiles"
 )
-
-func must[T any](value T, err error) T {
-	if err != nil {
-		panic(err)
-	}
-	return value
-}
-
-func errorIn[T any](_ T, err error) error { return err }
-
-func expectError(t *testing.T, got, want error) {
-	t.Helper()
-	if !errors.Is(got, want) {
-		t.Fatalf("got the error %v, want %v", got, want)
-	}
-}
-
-func expectHeld(t *testing.T, when string, want int64) {
-	t.Helper()
-	if got := held(); got != want {
-		t.Errorf("%s, the library held %d bytes, want %d", when, got, want)
-	}
-}
-
-// collectDownTo collects garbage until the library holds no more than size, or it's plain that it won't.
-func collectDownTo(size int64) {
-	// Cleanups run in the background, some time after a collection.
-	for deadline := time.Now().Add(20 * time.Second); held() > size && time.Now().Before(deadline); {
-		runtime.GC()
-		time.Sleep(time.Millisecond)
-	}
-}
-
-// spread returns times from zero to the longest, each a step of 1/divisor above the last.
-func spread(divisor time.Duration) (times []time.Duration) {
-	for next := time.Duration(0); next >= 0; next += next/divisor + 1 {
-		times = append(times, next)
-	}
-	return times
-}
-
-func summaryOf(t *testing.T, errorPercent float64, times []time.Duration) *percentiles.Summary {
-	s := must(percentiles.New(errorPercent))
-	t.Cleanup(s.Close)
-	expectError(t, s.Record(times), nil)
-	return s
-}
-
-// forged changes a message's contents and mends its checksum, so that it reaches the decoder.
-func forged(message []byte, change func(contents []byte) []byte) []byte {
-	contents := change(slices.Clone(message[:len(message)-4]))
-	sum := crc32.Checksum(contents, crc32.MakeTable(crc32.Castagnoli))
-	return binary.LittleEndian.AppendUint32(contents, sum)
-}
 
 // This also shows that the allocator is in use, without which no test here could see a leak.
 func TestASummaryHasAFixedSizeUntilItIsClosed(t *testing.T) {
@@ -155,7 +97,7 @@ func TestARefusedMessageLeavesNothingBehind(t *testing.T) {
 	}
 }
 
-func TestTheCollectorOnlyFreesSummariesThatWereDroppedUnclosed(t *testing.T) {
+func TestGarbageCollectionOnlyFreesSummariesThatWereDroppedUnclosed(t *testing.T) {
 	kept := summaryOf(t, 1, []time.Duration{5})
 	before := held()
 	for range 50 {
@@ -168,7 +110,7 @@ func TestTheCollectorOnlyFreesSummariesThatWereDroppedUnclosed(t *testing.T) {
 	runtime.GC()
 	time.Sleep(50 * time.Millisecond)
 
-	expectHeld(t, "after collecting", before)
+	expectHeld(t, "after a garbage collection", before)
 	if got := must(kept.Percentile(50)).Time; got != 5 {
 		t.Errorf("a summary that's still in use gave %v", got)
 	}

@@ -71,9 +71,6 @@ func everyCall(t *testing.T) map[string]call {
 	return calls
 }
 
-// stateOf returns all that a caller can find out about a summary.
-func stateOf(s *percentiles.Summary) string { return fmt.Sprint(s.Bytes()) }
-
 // Each call runs out of memory at its first allocation, then at its second, and so on until it has enough.
 func TestACallThatRunsOutOfMemoryChangesNothingAndCanBeRepeated(t *testing.T) {
 	needsMemory := []string{"New", "Merge", "Bytes", "Drain"}

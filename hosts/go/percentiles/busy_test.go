@@ -1,68 +1,9 @@
 package percentiles
 
 import (
-	"fmt"
-	"math"
-	"math/rand/v2"
-	"sync"
-	"sync/atomic"
 	"testing"
 	"time"
 )
-
-// calmReport returns the bytes of 25,000 responses like those of fleetwatch's calm fleet.
-func calmReport(t *testing.T) []byte {
-	random := rand.New(rand.NewPCG(1, 2))
-	times := make([]time.Duration, 25_000)
-	for i := range times {
-		times[i] = time.Duration(40e6 * math.Exp(0.6*random.NormFloat64()))
-	}
-	return must(summaryOf(t, 1, times...).Bytes())
-}
-
-func rosterOf(servers int) []string {
-	roster := make([]string, servers)
-	for i := range roster {
-		roster[i] = fmt.Sprint("web", i)
-	}
-	return roster
-}
-
-var hour = Window{0, 59}
-
-// anHourOf opens an hour's periods, and hands in a calm report for each name unless isOwed says not to.
-func anHourOf(t *testing.T, keep int, roster []string, isOwed func(Owed) bool) *Collector {
-	c, calm := must(NewCollector(1, keep)), calmReport(t)
-	t.Cleanup(c.Close)
-	for period := range hour.Last + 1 {
-		expectError(t, c.Open(period, roster), nil)
-		for _, name := range roster {
-			if !isOwed(Owed{period, name}) {
-				expectAccepted(t, c, name, period, calm)
-			}
-		}
-	}
-	return c
-}
-
-// keepAsking has some callers each ask without a pause, until the test ends.
-func keepAsking(t *testing.T, callers int, ask func()) {
-	var isOver atomic.Bool
-	var started, group sync.WaitGroup
-	for range callers {
-		started.Add(1)
-		group.Add(1)
-		go func() {
-			defer group.Done()
-			started.Done()
-			for !isOver.Load() {
-				ask()
-			}
-		}()
-	}
-	t.Cleanup(func() { isOver.Store(true); group.Wait() })
-	started.Wait()
-}
 
 // expectPrompt opens a period, and then makes a change for each name in turn, all within 5 s.
 func expectPrompt(t *testing.T, c *Collector, period int64, roster, names []string, change func(name string)) {
@@ -81,7 +22,7 @@ func expectPrompt(t *testing.T, c *Collector, period int64, roster, names []stri
 func TestABusyDashboardHoldsNothingUp(t *testing.T) {
 	roster, calm := rosterOf(400), calmReport(t)
 	c := anHourOf(t, 120, roster, func(Owed) bool { return false })
-	keepAsking(t, 1, func() { expectJudged(t, c, hour, Met) })
+	keepCalling(t, 1, func() { expectJudged(t, c, hour, Met) })
 
 	expectPrompt(t, c, 60, roster, roster, func(name string) { expectAccepted(t, c, name, 60, calm) })
 	expectJudged(t, c, Window{60, 60}, Met)
@@ -103,7 +44,7 @@ func TestNoQuestionLetsChangesPileUp(t *testing.T) {
 			t.Run(fleet+" "+question, func(t *testing.T) {
 				roster := rosterOf(servers)
 				c := anHourOf(t, 120, roster, func(o Owed) bool { return fleet == "silent" || o.Period == 59 })
-				keepAsking(t, 16, func() { expectError(t, ask(c), nil) })
+				keepCalling(t, 16, func() { expectError(t, ask(c), nil) })
 
 				late, gone := roster[:servers/2], roster[servers/2:][:200]
 				expectPrompt(t, c, 60, roster, late, func(name string) { expectAccepted(t, c, name, 59, calm) })
@@ -116,19 +57,10 @@ func TestNoQuestionLetsChangesPileUp(t *testing.T) {
 // The same question takes about 0.15 s alone.
 func TestAFloodOfReportsDoesNotStarveAQuestion(t *testing.T) {
 	c, calm := anHourOf(t, 60, rosterOf(400), func(Owed) bool { return false }), calmReport(t)
-	keepAsking(t, 16, func() { must(c.Report("web0", 59, calm)) })
+	keepCalling(t, 16, func() { must(c.Report("web0", 59, calm)) })
 	start := time.Now()
 	expectJudged(t, c, hour, Met)
 	if took := time.Since(start); took > 5*time.Second {
 		t.Errorf("it took %v", took)
 	}
-}
-
-// countOf returns how many responses a question heard, and closes its summary.
-func countOf(heard *Summary, err error) (int64, error) {
-	if err != nil {
-		return 0, err
-	}
-	defer heard.Close()
-	return heard.Count()
 }

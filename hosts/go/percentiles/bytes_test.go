@@ -2,10 +2,8 @@ package percentiles
 
 import (
 	"bytes"
-	"encoding/binary"
 	"encoding/hex"
 	"errors"
-	"hash/crc32"
 	"math"
 	"math/rand/v2"
 	"slices"
@@ -13,18 +11,6 @@ import (
 	"testing"
 	"time"
 )
-
-func withChecksum(contents []byte) []byte {
-	sum := crc32.Checksum(contents, crc32.MakeTable(crc32.Castagnoli))
-	return binary.LittleEndian.AppendUint32(slices.Clone(contents), sum)
-}
-
-func expectSame(t *testing.T, got, want *Summary) {
-	t.Helper()
-	if !bytes.Equal(must(got.Bytes()), must(want.Bytes())) {
-		t.Errorf("the summaries differ, with %d and %d times", must(got.Count()), must(want.Count()))
-	}
-}
 
 func TestFortyServersMergeInAnyOrder(t *testing.T) {
 	var parts [][]byte
@@ -46,7 +32,6 @@ func TestFortyServersMergeInAnyOrder(t *testing.T) {
 
 // This is one case of tests/other_builds.tests, through the optimized library that a daemon links.
 func TestTheFirstBuildsMessageIsStillSentAndUnderstood(t *testing.T) {
-	const ms = time.Millisecond
 	message := must(hex.DecodeString("5254503182e096abed06a8024f7c45e4000118610119a70301199b0403191a050119950501198a0601197f0e01b9a56c39"))
 	server := summaryOf(t, 1, 12*ms, 0, 180*ms, 850_000, 12*ms, 47_300_000, 12_050_000, 2500*ms, 97, math.MaxInt64)
 	if got := must(server.Drain()); !bytes.Equal(got, message) {

@@ -2,42 +2,8 @@ package percentiles
 
 import (
 	"math"
-	"slices"
 	"testing"
-	"time"
 )
-
-const ms = time.Millisecond
-
-// collectorOf returns a collector at 1% that keeps five periods, and has opened one.
-func collectorOf(t testing.TB, period int64, roster ...string) *Collector {
-	t.Helper()
-	c := must(NewCollector(1, 5))
-	t.Cleanup(c.Close)
-	if err := c.Open(period, roster); err != nil {
-		t.Fatal(err)
-	}
-	return c
-}
-
-// sent returns a server's bytes, for count responses that each took the same time.
-func sent(t testing.TB, count int, each time.Duration) []byte {
-	return must(summaryOf(t, 1, slices.Repeat([]time.Duration{each}, count)...).Bytes())
-}
-
-func expectAccepted(t *testing.T, c *Collector, name string, period int64, data []byte) {
-	t.Helper()
-	if isRepeat, err := c.Report(name, period, data); isRepeat || err != nil {
-		t.Errorf("%q's report for %d gave %v, %v", name, period, isRepeat, err)
-	}
-}
-
-func expectMissing(t *testing.T, c *Collector, window Window, want ...Owed) {
-	t.Helper()
-	if got := must(c.Missing(window)); !slices.Equal(got, want) {
-		t.Errorf("%v is missing %v, want %v", window, got, want)
-	}
-}
 
 func TestACollectorNeedsAValidErrorAndAPeriodToKeep(t *testing.T) {
 	for _, bad := range []float64{0, 100.000001, math.NaN()} {

@@ -53,18 +53,6 @@ func TestOneNanosecondOfTheLimitChangesTheVerdict(t *testing.T) {
 	expectVerdict(t, summaryOf(t, 1, 1), Target{Percent: 100, Limit: 0}, Missed)
 }
 
-// repeated returns a summary of count copies of one time. It builds that by doubling.
-func repeated(t *testing.T, each time.Duration, count int64) *Summary {
-	s := summaryOf(t, 1)
-	for bit := 62; bit >= 0; bit-- {
-		expectError(t, s.Merge(must(s.Bytes())), nil)
-		if count>>bit&1 == 1 {
-			expectError(t, s.Record([]time.Duration{each}), nil)
-		}
-	}
-	return s
-}
-
 func TestOneResponseInAHundredMillionChangesTheVerdict(t *testing.T) {
 	const total, fast, slow = 100_000_000, 10, 100
 	// Each response is a millionth of a percent of the total.

@@ -50,9 +50,6 @@ func finishesDuring(t *testing.T, other access, call func(*Summary) error, wait 
 	return isFinished
 }
 
-// A slow machine can't make correct code fail by this wait. It could only hide a fault.
-const briefly = 50 * time.Millisecond
-
 func TestAChangeWaitsForEveryOtherCall(t *testing.T) {
 	for name, change := range changes(t) {
 		if finishesDuring(t, (*Summary).read, change, briefly) {

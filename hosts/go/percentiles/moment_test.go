@@ -22,7 +22,7 @@ func TestALaterReportIsNeverHeardWithoutAnEarlierOne(t *testing.T) {
 		sawClosed.Add(1)
 		seeBoth, seeClosed := sync.OnceFunc(sawBoth.Done), sync.OnceFunc(sawClosed.Done)
 		possible := []int64{atFirst, atFirst + 1, atFirst + 3}
-		keepAsking(t, 1, func() {
+		keepCalling(t, 1, func() {
 			count, err := countOf(c.Heard(hour))
 			if at := slices.Index(possible, count); at >= 0 {
 				possible = possible[at:]
@@ -85,7 +85,7 @@ func TestEveryAnswerIsTrueAtOneMomentOfItsCall(t *testing.T) {
 
 	var begun, made atomic.Int64
 	for i, ask := range questions {
-		keepAsking(t, 1, func() {
+		keepCalling(t, 1, func() {
 			earliest := made.Load()
 			got := ask(busy)
 			if latest := begun.Load(); !slices.Contains(answers[i][earliest:latest+1], got) {

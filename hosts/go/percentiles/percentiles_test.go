@@ -1,51 +1,11 @@
 package percentiles
 
 import (
-	"errors"
 	"math"
-	"math/rand/v2"
 	"slices"
 	"testing"
 	"time"
 )
-
-func must[T any](value T, err error) T {
-	if err != nil {
-		panic(err)
-	}
-	return value
-}
-
-func errorIn[T any](_ T, err error) error { return err }
-
-func expectError(t *testing.T, got, want error) {
-	t.Helper()
-	if !errors.Is(got, want) {
-		t.Errorf("got the error %v, want %v", got, want)
-	}
-}
-
-func summaryOf(t testing.TB, errorPercent float64, times ...time.Duration) *Summary {
-	t.Helper()
-	s := must(New(errorPercent))
-	t.Cleanup(s.Close)
-	if err := s.Record(times); err != nil {
-		t.Fatal(err)
-	}
-	return s
-}
-
-// traffic invents response times around 20 ms, with a long tail and some zeros.
-func traffic(seed uint64, count int) []time.Duration {
-	random := rand.New(rand.NewPCG(seed, 0))
-	times := make([]time.Duration, count)
-	for i := range times {
-		if random.IntN(100) > 0 {
-			times[i] = time.Duration(20e6 * math.Exp(1.5*random.NormFloat64()))
-		}
-	}
-	return times
-}
 
 func TestPercentilesAreWithinTheError(t *testing.T) {
 	times := traffic(1, 100_003)

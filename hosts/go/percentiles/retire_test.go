@@ -6,13 +6,6 @@ import (
 	"testing"
 )
 
-func expectRetired(t *testing.T, c *Collector, name string, first int64, want int) {
-	t.Helper()
-	if got, err := c.Retire(name, first); got != want || err != nil {
-		t.Errorf("retiring %q from %d gave %d, %v, want %d", name, first, got, err, want)
-	}
-}
-
 func TestAServerThatWasSwitchedOff(t *testing.T) {
 	c, fast := collectorOf(t, 1, "a", "b", "c"), sent(t, 100, 10*ms)
 	expectError(t, c.Open(2, []string{"a", "b", "c"}), nil)

@@ -2,34 +2,9 @@ package percentiles
 
 import (
 	"math"
-	"slices"
 	"testing"
 	"time"
 )
-
-var usualTarget = Target{Percent: 99, Limit: 250 * ms}
-
-func expectJudged(t *testing.T, c *Collector, window Window, want Verdict) {
-	t.Helper()
-	if got, err := c.Check(window, usualTarget); got != want || err != nil {
-		t.Errorf("%v was %v, with the error %v, want %v", window, got, err, want)
-	}
-}
-
-func expectCount(t *testing.T, s *Summary, want int64) {
-	t.Helper()
-	t.Cleanup(s.Close)
-	if got := must(s.Count()); got != want {
-		t.Errorf("%d responses were heard, want %d", got, want)
-	}
-}
-
-func expectSlowest(t *testing.T, c *Collector, window Window, limit time.Duration, want ...Tally) {
-	t.Helper()
-	if got := must(c.Slowest(window, limit)); !slices.Equal(got, want) {
-		t.Errorf("against %v, the slowest were %v, want %v", limit, got, want)
-	}
-}
 
 // errorsAbout asks every question about a window.
 func errorsAbout(c *Collector, window Window) []error {
