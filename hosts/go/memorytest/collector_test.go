@@ -18,6 +18,15 @@ import (
 
 var bothPeriods = percentiles.Window{First: 1, Last: 2}
 
+// questions has every question that a collector answers, for the tests that try them all.
+var questions = map[string]func(*percentiles.Collector, percentiles.Window) error{
+	"Missing":   func(c *percentiles.Collector, w percentiles.Window) error { return errorIn(c.Missing(w)) },
+	"Heard":     func(c *percentiles.Collector, w percentiles.Window) error { return closing(c.Heard(w)) },
+	"HeardFrom": func(c *percentiles.Collector, w percentiles.Window) error { return closing(c.HeardFrom(w, "a")) },
+	"Check":     func(c *percentiles.Collector, w percentiles.Window) error { return errorIn(c.Check(w, usualTarget)) },
+	"Slowest":   func(c *percentiles.Collector, w percentiles.Window) error { return errorIn(c.Slowest(w, 5)) },
+}
+
 // collectorWith returns a full collector, whose next period needs more room. It has periods 1 and 2,
 // and is only owed b's report for 2.
 func collectorWith(t *testing.T, message []byte) *percentiles.Collector {
@@ -66,17 +75,11 @@ func everyCollectorCall(t *testing.T, message []byte) []collectorCall {
 		return func(c collector) error { return errorIn(c.Retire(name, first)) }
 	}
 	cutShort := forged(message, func(b []byte) []byte { return b[:len(b)-1] })
-	first, unknown := percentiles.Window{First: 1, Last: 1}, percentiles.Window{First: 1, Last: 3}
 	calls := []collectorCall{
 		{"Open", open(3, "c", "a", "b"), nil, true},
 		{"Report", report("b", 2, message), nil, true},
 		{"Retire", retire("b", 1), nil, true},
 		{"Close", func(c collector) error { c.Close(); return nil }, nil, true},
-		{"Missing", func(c collector) error { return errorIn(c.Missing(bothPeriods)) }, nil, false},
-		{"Heard", func(c collector) error { return closing(c.Heard(bothPeriods)) }, nil, false},
-		{"HeardFrom", func(c collector) error { return closing(c.HeardFrom(bothPeriods, "a")) }, nil, false},
-		{"Check", func(c collector) error { return errorIn(c.Check(first, usualTarget)) }, nil, false},
-		{"Slowest", func(c collector) error { return errorIn(c.Slowest(bothPeriods, 5)) }, nil, false},
 		{"a repeat", report("a", 2, message), nil, false},
 		{"an old period", open(2, "a"), percentiles.ErrBadPeriod, false},
 		{"a name twice", open(3, "a", "b", "a"), percentiles.ErrBadRoster, false},
@@ -89,10 +92,15 @@ func everyCollectorCall(t *testing.T, message []byte) []collectorCall {
 		{"a conflict", report("a", 2, must(summaryOf(t, 1, spread(5)).Bytes())), percentiles.ErrConflict, false},
 		{"an early retirement", retire("b", 3), percentiles.ErrNotKept, false},
 		{"a stranger's retirement", retire("c", 1), percentiles.ErrNotOnRoster, false},
-		{"a refused Missing", func(c collector) error { return errorIn(c.Missing(unknown)) }, percentiles.ErrNotKept, false},
-		{"a refused Heard", func(c collector) error { return closing(c.Heard(unknown)) }, percentiles.ErrNotKept, false},
-		{"a refused Check", func(c collector) error { return errorIn(c.Check(unknown, usualTarget)) }, percentiles.ErrNotKept, false},
-		{"a refused Slowest", func(c collector) error { return errorIn(c.Slowest(unknown, 5)) }, percentiles.ErrNotKept, false},
+	}
+	for name, ask := range questions {
+		valid, unknown := bothPeriods, percentiles.Window{First: 1, Last: 3}
+		if name == "Check" {
+			valid.Last-- // It would read no reports in a window that's incomplete.
+		}
+		calls = append(calls,
+			collectorCall{name, func(c collector) error { return ask(c, valid) }, nil, false},
+			collectorCall{"a refused " + name, func(c collector) error { return ask(c, unknown) }, percentiles.ErrNotKept, false})
 	}
 	methods := reflect.TypeFor[collector]()
 	for i := range methods.NumMethod() {
@@ -193,17 +201,10 @@ func TestRetiringNeedsNoMemoryAndFreesTheName(t *testing.T) {
 	expectHeld(t, "after Close", atFirst)
 }
 
-var longQuestions = map[string]func(*percentiles.Collector, percentiles.Window) error{
-	"Heard":     func(c *percentiles.Collector, w percentiles.Window) error { return closing(c.Heard(w)) },
-	"HeardFrom": func(c *percentiles.Collector, w percentiles.Window) error { return closing(c.HeardFrom(w, "a")) },
-	"Check":     func(c *percentiles.Collector, w percentiles.Window) error { return errorIn(c.Check(w, usualTarget)) },
-	"Slowest":   func(c *percentiles.Collector, w percentiles.Window) error { return errorIn(c.Slowest(w, 5)) },
-}
-
 func TestALongQuestionTakesNoMoreMemoryAndLeaksNoneIfItIsCutShort(t *testing.T) {
 	const periods = 5000
 	message, all := must(summaryOf(t, 1, spread(10)).Bytes()), percentiles.Window{First: 0, Last: periods - 1}
-	for name, ask := range longQuestions {
+	for name, ask := range questions {
 		before, c := held(), must(percentiles.NewCollector(1, periods))
 		for period := range int64(periods) {
 			expectError(t, c.Open(period, []string{"a"}), nil)

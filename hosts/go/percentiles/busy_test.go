@@ -34,17 +34,15 @@ func TestABusyDashboardHoldsNothingUp(t *testing.T) {
 func TestNoQuestionLetsChangesPileUp(t *testing.T) {
 	calm := calmReport(t)
 	for fleet, servers := range map[string]int{"calm": 400, "silent": 2000} {
-		for question, ask := range map[string]func(*Collector) error{
-			"Missing":   func(c *Collector) error { return errorIn(c.Missing(hour)) },
-			"Heard":     func(c *Collector) error { return errorIn(countOf(c.Heard(hour))) },
-			"HeardFrom": func(c *Collector) error { return errorIn(countOf(c.HeardFrom(hour, "web0"))) },
-			"Check":     func(c *Collector) error { return errorIn(c.Check(Window{0, 58}, usualTarget)) },
-			"Slowest":   func(c *Collector) error { return errorIn(c.Slowest(hour, 0)) },
-		} {
+		for question, ask := range questions {
+			asked := query{window: hour, name: "web0"}
+			if question == "Check" {
+				asked.window.Last-- // It would read no reports in a window that's incomplete.
+			}
 			t.Run(fleet+" "+question, func(t *testing.T) {
 				roster := rosterOf(servers)
 				c := anHourOf(t, 120, roster, func(o Owed) bool { return fleet == "silent" || o.Period == 59 })
-				keepCalling(t, 16, func() { expectError(t, ask(c), nil) })
+				keepCalling(t, 16, func() { expectError(t, errorIn(ask(c, asked)), nil) })
 
 				late, gone := roster[:servers/2], roster[servers/2:][:200]
 				expectPrompt(t, c, 60, roster, late, func(name string) { expectAccepted(t, c, name, 59, calm) })

@@ -10,60 +10,6 @@ import (
 	"time"
 )
 
-// finishesWhileLocked is like finishesDuring, for a collector whose lock is held in one of its two ways.
-func finishesWhileLocked(t *testing.T, isChanging bool, call func(*Collector) error, wait time.Duration) bool {
-	c := collectorOf(t, 1, "a", "b")
-	lock := c.lock.RLocker()
-	if isChanging {
-		lock = &c.lock
-	}
-	lock.Lock()
-	done := make(chan struct{})
-	go func() {
-		defer close(done)
-		expectError(t, call(c), nil)
-	}()
-	defer func() { lock.Unlock(); <-done }()
-	select {
-	case <-done:
-		return true
-	case <-time.After(wait):
-		return false
-	}
-}
-
-func TestACollectorsChangeWaitsForEveryOtherCall(t *testing.T) {
-	message := sent(t, 1, ms)
-	for name, change := range map[string]func(*Collector) error{
-		"Open":   func(c *Collector) error { return c.Open(2, []string{"a"}) },
-		"Report": func(c *Collector) error { return errorIn(c.Report("a", 1, message)) },
-		"Retire": func(c *Collector) error { return errorIn(c.Retire("a", 1)) },
-		"Close":  func(c *Collector) error { c.Close(); return nil },
-	} {
-		if finishesWhileLocked(t, false, change, briefly) || finishesWhileLocked(t, true, change, briefly) {
-			t.Errorf("%s ran during another call", name)
-		}
-	}
-}
-
-func TestAQuestionOnlyWaitsForAChange(t *testing.T) {
-	window := Window{1, 1}
-	for name, question := range map[string]func(*Collector) error{
-		"Missing":   func(c *Collector) error { return errorIn(c.Missing(window)) },
-		"Heard":     func(c *Collector) error { return errorIn(c.Heard(window)) },
-		"HeardFrom": func(c *Collector) error { return errorIn(c.HeardFrom(window, "a")) },
-		"Check":     func(c *Collector) error { return errorIn(c.Check(window, usualTarget)) },
-		"Slowest":   func(c *Collector) error { return errorIn(c.Slowest(window, 0)) },
-	} {
-		if finishesWhileLocked(t, true, question, briefly) {
-			t.Errorf("%s ran during a change", name)
-		}
-		if !finishesWhileLocked(t, false, question, time.Minute) {
-			t.Errorf("%s waited for another question", name)
-		}
-	}
-}
-
 // Four goroutines each open every period and hand in every report, while asking about it.
 func TestRacingReportsAreEachAcceptedOnce(t *testing.T) {
 	const periods, servers = 50, 8

@@ -66,3 +66,12 @@ func expectSlowest(t *testing.T, c *Collector, window Window, limit time.Duratio
 		t.Errorf("against %v, the slowest were %v, want %v", limit, got, want)
 	}
 }
+
+func expectEveryQuestionRefused(t *testing.T, c *Collector, window Window, want error) {
+	t.Helper()
+	for question, ask := range questions {
+		if _, err := ask(c, query{window: window, name: "a"}); !errors.Is(err, want) {
+			t.Errorf("%s about %v gave the error %v, want %v", question, window, err, want)
+		}
+	}
+}

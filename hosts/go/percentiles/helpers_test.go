@@ -149,3 +149,19 @@ func keepCalling(t *testing.T, callers int, call func()) {
 	t.Cleanup(func() { isOver.Store(true); group.Wait() })
 	started.Wait()
 }
+
+// A query has the arguments for any question about a window. Each question takes those that it needs.
+type query struct {
+	window Window
+	name   string
+	limit  time.Duration
+}
+
+// questions has every question that a collector answers, for the tests that try them all.
+var questions = map[string]func(*Collector, query) (answer any, err error){
+	"Missing":   func(c *Collector, q query) (any, error) { return c.Missing(q.window) },
+	"Heard":     func(c *Collector, q query) (any, error) { return countOf(c.Heard(q.window)) },
+	"HeardFrom": func(c *Collector, q query) (any, error) { return countOf(c.HeardFrom(q.window, q.name)) },
+	"Check":     func(c *Collector, q query) (any, error) { return c.Check(q.window, usualTarget) },
+	"Slowest":   func(c *Collector, q query) (any, error) { return c.Slowest(q.window, q.limit) },
+}

@@ -9,35 +9,26 @@ import (
 	"time"
 )
 
-var reads = map[string]func(*Summary) error{
-	"Count":      func(s *Summary) error { return errorIn(s.Count()) },
-	"Percentile": func(s *Summary) error { return errorIn(s.Percentile(99)) },
-	"Check":      func(s *Summary) error { return errorIn(s.Check(Target{Percent: 99, Limit: 5})) },
-	"Bytes":      func(s *Summary) error { return errorIn(s.Bytes()) },
-}
+// An access is one of the two ways for a call to hold a summary or a collector.
+type access string
 
-func changes(t *testing.T) map[string]func(*Summary) error {
-	message := must(summaryOf(t, 1, 5).Bytes())
-	return map[string]func(*Summary) error{
-		"Record": func(s *Summary) error { return s.Record([]time.Duration{5}) },
-		"Merge":  func(s *Summary) error { return s.Merge(message) },
-		"Drain":  func(s *Summary) error { return errorIn(s.Drain()) },
-		"Close":  func(s *Summary) error { s.Close(); return nil },
-	}
-}
-
-// An access is Summary.read or Summary.edit.
-type access func(*Summary, func(*handle) status) error
+const (
+	aRead  access = "a read"
+	anEdit access = "an edit"
+)
 
 // finishesDuring starts a call in the middle of another, and says whether it finished in the time
 // given. It has to succeed in the end.
-func finishesDuring(t *testing.T, other access, call func(*Summary) error, wait time.Duration) bool {
-	s := summaryOf(t, 1, 5)
+func finishesDuring[H any](t *testing.T, o *owner[H], other access, call func() error, wait time.Duration) bool {
+	hold := o.read
+	if other == anEdit {
+		hold = o.edit
+	}
 	done, isFinished := make(chan struct{}), false
-	expectError(t, other(s, func(*handle) status {
+	expectError(t, hold(func(*H) status {
 		go func() {
 			defer close(done)
-			expectError(t, call(s), nil)
+			expectError(t, call(), nil)
 		}()
 		select {
 		case <-done:
@@ -50,25 +41,65 @@ func finishesDuring(t *testing.T, other access, call func(*Summary) error, wait 
 	return isFinished
 }
 
-func TestAChangeWaitsForEveryOtherCall(t *testing.T) {
-	for name, change := range changes(t) {
-		if finishesDuring(t, (*Summary).read, change, briefly) {
-			t.Errorf("%s ran during a read", name)
-		}
-		if finishesDuring(t, (*Summary).edit, change, briefly) {
-			t.Errorf("%s ran during another change", name)
+func expectToWaitOnlyForAnEdit[H any](t *testing.T, name string, o *owner[H], read func() error) {
+	if finishesDuring(t, o, anEdit, read, briefly) {
+		t.Errorf("%s ran during an edit", name)
+	}
+	if !finishesDuring(t, o, aRead, read, time.Minute) {
+		t.Errorf("%s waited for another read", name)
+	}
+}
+
+func TestASummarysChangeWaitsForEveryOtherCall(t *testing.T) {
+	message := sent(t, 1, 5)
+	for name, change := range map[string]func(*Summary) error{
+		"Record": func(s *Summary) error { return s.Record([]time.Duration{5}) },
+		"Merge":  func(s *Summary) error { return s.Merge(message) },
+		"Drain":  func(s *Summary) error { return errorIn(s.Drain()) },
+		"Close":  func(s *Summary) error { s.Close(); return nil },
+	} {
+		for _, other := range []access{aRead, anEdit} {
+			s := summaryOf(t, 1, 5)
+			if finishesDuring(t, s.owner, other, func() error { return change(s) }, briefly) {
+				t.Errorf("%s ran during %s", name, other)
+			}
 		}
 	}
 }
 
-func TestAReadOnlyWaitsForAChange(t *testing.T) {
-	for name, read := range reads {
-		if finishesDuring(t, (*Summary).edit, read, briefly) {
-			t.Errorf("%s ran during a change", name)
+func TestASummarysReadOnlyWaitsForAChange(t *testing.T) {
+	s := summaryOf(t, 1, 5)
+	for name, read := range map[string]func() error{
+		"Count":      func() error { return errorIn(s.Count()) },
+		"Percentile": func() error { return errorIn(s.Percentile(99)) },
+		"Check":      func() error { return errorIn(s.Check(Target{Percent: 99, Limit: 5})) },
+		"Bytes":      func() error { return errorIn(s.Bytes()) },
+	} {
+		expectToWaitOnlyForAnEdit(t, name, s.owner, read)
+	}
+}
+
+func TestACollectorsChangeWaitsForEveryOtherCall(t *testing.T) {
+	message := sent(t, 1, ms)
+	for name, change := range map[string]func(*Collector) error{
+		"Open":   func(c *Collector) error { return c.Open(2, []string{"a"}) },
+		"Report": func(c *Collector) error { return errorIn(c.Report("a", 1, message)) },
+		"Retire": func(c *Collector) error { return errorIn(c.Retire("a", 1)) },
+		"Close":  func(c *Collector) error { c.Close(); return nil },
+	} {
+		for _, other := range []access{aRead, anEdit} {
+			c := collectorOf(t, 1, "a", "b")
+			if finishesDuring(t, c.owner, other, func() error { return change(c) }, briefly) {
+				t.Errorf("%s ran during %s", name, other)
+			}
 		}
-		if !finishesDuring(t, (*Summary).read, read, time.Minute) {
-			t.Errorf("%s waited for another read", name)
-		}
+	}
+}
+
+func TestAQuestionOnlyWaitsForAChange(t *testing.T) {
+	c, asked := collectorOf(t, 1, "a", "b"), query{window: Window{1, 1}, name: "a"}
+	for question, ask := range questions {
+		expectToWaitOnlyForAnEdit(t, question, c.owner, func() error { return errorIn(ask(c, asked)) })
 	}
 }
 

@@ -63,33 +63,33 @@ func TestEveryAnswerIsTrueAtOneMomentOfItsCall(t *testing.T) {
 		func(c *Collector) { expectError(t, c.Open(60, roster), nil) },
 		(*Collector).Close,
 	}
-	questions := []func(*Collector) string{
-		func(c *Collector) string { return fmt.Sprint(c.Missing(hour)) },
-		func(c *Collector) string { return fmt.Sprint(countOf(c.Heard(hour))) },
-		func(c *Collector) string { return fmt.Sprint(countOf(c.HeardFrom(hour, "a"))) },
-		func(c *Collector) string { return fmt.Sprint(countOf(c.HeardFrom(hour, "c"))) },
-		func(c *Collector) string { return fmt.Sprint(c.Check(hour, usualTarget)) },
-		func(c *Collector) string { return fmt.Sprint(c.Slowest(hour, 250*ms)) },
+	type asking struct{ question, name string }
+	askings := []asking{{"HeardFrom", "c"}}
+	for question := range questions {
+		askings = append(askings, asking{question, "a"})
+	}
+	ask := func(c *Collector, asked asking) string {
+		return fmt.Sprint(questions[asked.question](c, query{hour, asked.name, 250 * ms}))
 	}
 
 	quiet, busy := anHourOf(t, 60, roster, isOwed), anHourOf(t, 60, roster, isOwed)
-	answers := make([][]string, len(questions))
+	answers := map[asking][]string{}
 	for made := range len(changes) + 1 {
 		if made > 0 {
 			changes[made-1](quiet)
 		}
-		for i, ask := range questions {
-			answers[i] = append(answers[i], ask(quiet))
+		for _, asked := range askings {
+			answers[asked] = append(answers[asked], ask(quiet, asked))
 		}
 	}
 
 	var begun, made atomic.Int64
-	for i, ask := range questions {
+	for _, asked := range askings {
 		keepCalling(t, 1, func() {
 			earliest := made.Load()
-			got := ask(busy)
-			if latest := begun.Load(); !slices.Contains(answers[i][earliest:latest+1], got) {
-				t.Errorf("between changes %d and %d, question %d gave %.200s", earliest, latest, i, got)
+			got := ask(busy, asked)
+			if latest := begun.Load(); !slices.Contains(answers[asked][earliest:latest+1], got) {
+				t.Errorf("between changes %d and %d, %v gave %.200s", earliest, latest, asked, got)
 			}
 		})
 	}

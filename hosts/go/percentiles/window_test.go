@@ -6,17 +6,6 @@ import (
 	"time"
 )
 
-// errorsAbout asks every question about a window.
-func errorsAbout(c *Collector, window Window) []error {
-	return []error{
-		errorIn(c.Missing(window)),
-		errorIn(c.Heard(window)),
-		errorIn(c.HeardFrom(window, "a")),
-		errorIn(c.Check(window, usualTarget)),
-		errorIn(c.Slowest(window, 0)),
-	}
-}
-
 func TestALateReportCompletesItsWindow(t *testing.T) {
 	c := collectorOf(t, 7, "c", "a", "b")
 	expectAccepted(t, c, "a", 7, sent(t, 100, 10*ms))
@@ -68,9 +57,7 @@ func TestOnlyTheNewestPeriodsAreKept(t *testing.T) {
 		{1, 2}: ErrNotKept, {2, 4}: ErrNotKept, {5, 6}: ErrNotKept, {0, math.MaxInt64}: ErrNotKept,
 		{5, 4}: ErrBackwardWindow,
 	} {
-		for _, err := range errorsAbout(c, window) {
-			expectError(t, err, want)
-		}
+		expectEveryQuestionRefused(t, c, window, want)
 	}
 	for period, want := range map[int64]error{
 		-1: ErrNotKept, 1: ErrNotKept, 3: ErrNotKept, 6: ErrNotOpenYet, math.MaxInt64: ErrNotOpenYet,
@@ -183,9 +170,7 @@ func TestAClosedCollectorRefusesCalls(t *testing.T) {
 		expectError(t, c.Open(2, []string{"a"}), ErrClosed)
 		expectError(t, errorIn(c.Report("a", 1, sent(t, 1, ms))), ErrClosed)
 		expectError(t, errorIn(c.Retire("a", 1)), ErrClosed)
-		for _, err := range errorsAbout(c, Window{1, 1}) {
-			expectError(t, err, ErrClosed)
-		}
+		expectEveryQuestionRefused(t, c, Window{1, 1}, ErrClosed)
 		c.Close()
 	}
 }
