@@ -1,3 +1,5 @@
+// What a collector holds, and what its calls need and leave behind.
+
 package memorytest
 
 import (
@@ -6,7 +8,6 @@ import (
 	"math"
 	"math/rand/v2"
 	"reflect"
-	"runtime"
 	"slices"
 	"strings"
 	"sync"
@@ -143,23 +144,6 @@ func TestACollectorsCallLeaksNothingAndChangesNothingUnlessItIsAccepted(t *testi
 			expectHeld(t, "after Close", atFirst)
 		})
 	}
-}
-
-func TestACollectorLastsWhileAnyCopyCanUseIt(t *testing.T) {
-	before := held()
-	copied := func() *percentiles.Collector {
-		c := must(percentiles.NewCollector(1, 5))
-		expectError(t, c.Open(1, []string{"a"}), nil)
-		return copyOf(c)
-	}()
-	whileOpen := held()
-	runtime.GC()
-	time.Sleep(50 * time.Millisecond) // This gives any cleanup that shouldn't run a chance to.
-	expectHeld(t, "with only a copy left", whileOpen)
-	must(copied.Missing(percentiles.Window{First: 1, Last: 1}))
-
-	collectDownTo(before)
-	expectHeld(t, "after forgetting the copy", before)
 }
 
 func TestANewCollectorTakesNoMemoryHoweverManyPeriodsItMayKeep(t *testing.T) {

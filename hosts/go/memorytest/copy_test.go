@@ -1,3 +1,5 @@
+// A summary or collector keeps its memory while any copy of it can be used, and no longer.
+
 package memorytest
 
 import (
@@ -123,4 +125,40 @@ func TestASummaryLastsWhileAnyCopyCanUseIt(t *testing.T) {
 	}
 	collectDownTo(before)
 	expectHeld(t, "after forgetting them all", before)
+}
+
+func TestACollectorLastsWhileAnyCopyCanUseIt(t *testing.T) {
+	before := held()
+	copied := func() *percentiles.Collector {
+		c := must(percentiles.NewCollector(1, 5))
+		expectError(t, c.Open(1, []string{"a"}), nil)
+		return copyOf(c)
+	}()
+	whileOpen := held()
+	runtime.GC()
+	time.Sleep(50 * time.Millisecond) // This gives any cleanup that shouldn't run a chance to.
+	expectHeld(t, "with only a copy left", whileOpen)
+	must(copied.Missing(percentiles.Window{First: 1, Last: 1}))
+
+	collectDownTo(before)
+	expectHeld(t, "after forgetting the copy", before)
+}
+
+func TestGarbageCollectionOnlyFreesSummariesThatWereDroppedUnclosed(t *testing.T) {
+	kept := summaryOf(t, 1, []time.Duration{5})
+	before := held()
+	for range 50 {
+		must(percentiles.New(1)).Close()
+		must(percentiles.New(1))
+	}
+
+	collectDownTo(before)
+	// This gives any cleanup that shouldn't run a chance to.
+	runtime.GC()
+	time.Sleep(50 * time.Millisecond)
+
+	expectHeld(t, "after a garbage collection", before)
+	if got := must(kept.Percentile(50)).Time; got != 5 {
+		t.Errorf("a summary that's still in use gave %v", got)
+	}
 }

@@ -1,7 +1,8 @@
+// What a summary holds, and that its calls leave nothing behind.
+
 package memorytest
 
 import (
-	"runtime"
 	"testing"
 	"time"
 
@@ -94,24 +95,5 @@ func TestARefusedMessageLeavesNothingBehind(t *testing.T) {
 		before := held()
 		expectError(t, full.Merge(refused.data), refused.want)
 		expectHeld(t, "after "+refused.name, before)
-	}
-}
-
-func TestGarbageCollectionOnlyFreesSummariesThatWereDroppedUnclosed(t *testing.T) {
-	kept := summaryOf(t, 1, []time.Duration{5})
-	before := held()
-	for range 50 {
-		must(percentiles.New(1)).Close()
-		must(percentiles.New(1))
-	}
-
-	collectDownTo(before)
-	// This gives any cleanup that shouldn't run a chance to.
-	runtime.GC()
-	time.Sleep(50 * time.Millisecond)
-
-	expectHeld(t, "after a garbage collection", before)
-	if got := must(kept.Percentile(50)).Time; got != 5 {
-		t.Errorf("a summary that's still in use gave %v", got)
 	}
 }

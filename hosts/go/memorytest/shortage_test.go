@@ -1,3 +1,5 @@
+// How much memory a summary's calls need, and what they do when it runs out.
+
 package memorytest
 
 import (

@@ -1,3 +1,5 @@
+// Questions and changes mustn't hold each other up.
+
 package percentiles
 
 import (

@@ -1,3 +1,5 @@
+// Sending a summary as bytes, and merging it.
+
 package percentiles
 
 import (
@@ -7,7 +9,6 @@ import (
 	"math"
 	"math/rand/v2"
 	"slices"
-	"sync"
 	"testing"
 	"time"
 )
@@ -79,56 +80,13 @@ func TestTheCountCannotOverflow(t *testing.T) {
 	}
 }
 
-func TestNothingIsLostOrRepeatedBetweenGoroutines(t *testing.T) {
-	server, fleet, want := summaryOf(t, 1), summaryOf(t, 1), summaryOf(t, 1)
-	var group sync.WaitGroup
-	repeat := func(step func()) {
-		group.Add(1)
-		go func() {
-			defer group.Done()
-			for range 200 {
-				step()
-			}
-		}()
-	}
-	for worker := range 4 {
-		batch := traffic(uint64(worker), 100)
-		for range 200 {
-			expectError(t, want.Record(batch), nil)
-		}
-		repeat(func() { expectError(t, server.Record(batch), nil) })
-		repeat(func() { expectError(t, fleet.Merge(must(server.Drain())), nil) })
-		repeat(func() {
-			if count := must(fleet.Count()); count%100 != 0 {
-				t.Errorf("a count of %d has part of a batch", count)
-			}
-			must(fleet.Bytes())
-		})
-	}
-	group.Wait()
-	expectError(t, fleet.Merge(must(server.Drain())), nil)
-	expectSame(t, fleet, want)
-}
-
-func TestClosingWhileOthersAreCalling(t *testing.T) {
-	s, batch := summaryOf(t, 1), traffic(5, 1000)
-	var started, group sync.WaitGroup
-	for range 4 {
-		started.Add(1)
-		group.Add(1)
-		go func() {
-			defer group.Done()
-			err := s.Record(batch)
-			started.Done()
-			for err == nil {
-				err = errors.Join(s.Record(batch), errorIn(s.Percentile(99)))
-			}
-			expectError(t, err, ErrClosed)
-		}()
-	}
-	started.Wait()
-	s.Close()
-	group.Wait()
+func TestAForgedLengthTakesNoMemory(t *testing.T) {
+	s := summaryOf(t, 1, 5)
+	data := must(s.Bytes())
+	const listOfOne, listWithSixByteLength = 0xa1, 0xbd
+	at := bytes.IndexByte(data, listOfOne)
+	forged := slices.Concat(data[:at], []byte{listWithSixByteLength, 0, 0, 0, 0, 0, 1}, data[at+1:len(data)-4])
+	expectError(t, s.Merge(withChecksum(forged)), ErrDamaged)
 }
 
 // This gives each input a good checksum, so that it reaches the decoder.

@@ -1,3 +1,5 @@
+// Making a collector, opening its periods and handing in their reports.
+
 package percentiles
 
 import (
@@ -13,18 +15,34 @@ func TestACollectorNeedsAValidErrorAndAPeriodToKeep(t *testing.T) {
 	expectError(t, errorIn(NewCollector(1, -1)), ErrBadKeep)
 }
 
-func TestPeriodNumbersArePassedOnExactly(t *testing.T) {
-	c := must(NewCollector(1, math.MaxInt))
+func TestOnlyTheNewestPeriodsAreKept(t *testing.T) {
+	c, one := must(NewCollector(1, 3)), sent(t, 1, 10*ms)
 	defer c.Close()
-	expectError(t, c.Open(-1, []string{"a"}), ErrBadPeriod)
-	for _, period := range []int64{0, math.MaxInt64 - 1, math.MaxInt64} {
+	for _, period := range []int64{1, 2, 4, 5} {
 		expectError(t, c.Open(period, []string{"a"}), nil)
+		expectAccepted(t, c, "a", period, one)
 	}
-	expectAccepted(t, c, "a", math.MaxInt64-1, sent(t, 0, 0))
-	expectMissing(t, c, Window{0, 0}, Owed{0, "a"})
-	expectMissing(t, c, Window{math.MaxInt64 - 1, math.MaxInt64}, Owed{math.MaxInt64, "a"})
-	expectError(t, errorIn(c.Missing(Window{0, math.MaxInt64})), ErrNotKept)
-	expectError(t, errorIn(c.Missing(Window{math.MinInt64, 0})), ErrNotKept)
+	expectCount(t, must(c.Heard(Window{4, 5})), 2)
+	expectJudged(t, c, Window{4, 5}, Met)
+	expectCount(t, must(c.Heard(Window{2, 2})), 1)
+
+	for window, want := range map[Window]error{
+		{1, 2}: ErrNotKept, {2, 4}: ErrNotKept, {5, 6}: ErrNotKept, {0, math.MaxInt64}: ErrNotKept,
+		{5, 4}: ErrBackwardWindow,
+	} {
+		expectEveryQuestionRefused(t, c, window, want)
+	}
+	for period, want := range map[int64]error{
+		-1: ErrNotKept, 1: ErrNotKept, 3: ErrNotKept, 6: ErrNotOpenYet, math.MaxInt64: ErrNotOpenYet,
+	} {
+		expectError(t, errorIn(c.Report("a", period, one)), want)
+	}
+	expectError(t, c.Open(5, []string{"a"}), ErrBadPeriod)
+	expectError(t, c.Open(3, []string{"a"}), ErrBadPeriod)
+	for _, roster := range [][]string{nil, {""}, {"a", ""}, {"a", "a"}} {
+		expectError(t, c.Open(6, roster), ErrBadRoster)
+	}
+	expectCount(t, must(c.Heard(Window{2, 2})), 1)
 }
 
 func TestNamesAreComparedByTheirBytes(t *testing.T) {
@@ -51,9 +69,35 @@ func TestAReportsFaultsAreCheckedInOrder(t *testing.T) {
 	}
 }
 
+func TestARetriedReportCountsOnce(t *testing.T) {
+	c := collectorOf(t, 1, "a", "b")
+	expectAccepted(t, c, "a", 1, sent(t, 99, 10*ms))
+	expectAccepted(t, c, "b", 1, sent(t, 2, 900*ms))
+	if !must(c.Report("a", 1, sent(t, 99, 10*ms))) {
+		t.Error("the same bytes weren't a repeat")
+	}
+	expectCount(t, must(c.Heard(Window{1, 1})), 101)
+	expectJudged(t, c, Window{1, 1}, Missed)
+	expectError(t, errorIn(c.Report("a", 1, sent(t, 1, 10*ms))), ErrConflict)
+	expectCount(t, must(c.Heard(Window{1, 1})), 101)
+}
+
 func TestTheDaemonMayReuseAReportsBuffer(t *testing.T) {
 	c, buffer := collectorOf(t, 1, "a"), sent(t, 1, ms)
 	expectAccepted(t, c, "a", 1, buffer)
 	copy(buffer, sent(t, 2, ms))
 	expectError(t, errorIn(c.Report("a", 1, buffer)), ErrConflict)
+}
+
+func TestAClosedCollectorRefusesCalls(t *testing.T) {
+	original := collectorOf(t, 1, "a")
+	copied := *original
+	original.Close()
+	for _, c := range []*Collector{original, &copied, {}} {
+		expectError(t, c.Open(2, []string{"a"}), ErrClosed)
+		expectError(t, errorIn(c.Report("a", 1, sent(t, 1, ms))), ErrClosed)
+		expectError(t, errorIn(c.Retire("a", 1)), ErrClosed)
+		expectEveryQuestionRefused(t, c, Window{1, 1}, ErrClosed)
+		c.Close()
+	}
 }

@@ -5,6 +5,7 @@ package percentiles
 
 import (
 	"math"
+	"strings"
 	"testing"
 	"time"
 )
@@ -95,24 +96,62 @@ func TestOneMillionthOfTheErrorChangesTheBuckets(t *testing.T) {
 	expectError(t, errorIn(New(0.009999)), ErrBadError)
 }
 
-func TestARefusedTargetIsNeitherMetNorMissed(t *testing.T) {
-	open, closed := summaryOf(t, 1, 5), summaryOf(t, 1, 5)
-	closed.Close()
-	for _, refused := range []struct {
-		summary *Summary
-		target  Target
-		want    error
-	}{
-		{open, Target{Percent: math.NaN(), Limit: 5}, ErrBadPercent},
-		{open, Target{Percent: 99.9000001, Limit: 5}, ErrBadPercent},
-		{open, Target{Percent: 0, Limit: 5}, ErrBadPercent},
-		{open, Target{Percent: 99, Limit: -1}, ErrNegativeLimit},
-		{closed, Target{Percent: 99, Limit: 5}, ErrClosed},
-	} {
-		verdict, err := refused.summary.Check(refused.target)
-		expectError(t, err, refused.want)
-		if verdict != TooClose {
-			t.Errorf("%+v was refused, but also called %v", refused.target, verdict)
+func TestEveryPercentageOfSixPlacesIsExact(t *testing.T) {
+	const parts = 4 // The race detector makes this slow on one core.
+	for part := range int64(parts) {
+		t.Run("part", func(t *testing.T) {
+			t.Parallel()
+			for millionths := part; millionths <= 100e6; millionths += parts {
+				if got, ok := decimalOf(float64(millionths) / 1e6); !ok || int64(got) != millionths {
+					t.Fatalf("%d millionths became %d, %v", millionths, got, ok)
+				}
+			}
+		})
+	}
+	share := 0.07
+	if got, ok := decimalOf(share * 100); !ok || got != 7e6 {
+		t.Errorf("%v became %d, %v", share*100, got, ok)
+	}
+}
+
+func TestASeventhDecimalPlaceIsRefused(t *testing.T) {
+	for tenMillionths := int64(1); tenMillionths < 1000e6; tenMillionths += 997 {
+		if _, ok := decimalOf(float64(tenMillionths) / 1e7); ok != (tenMillionths%10 == 0) {
+			t.Fatalf("%d ten-millionths were accepted: %v", tenMillionths, ok)
 		}
 	}
+	expectError(t, errorIn(summaryOf(t, 1, 5).Percentile(99.900000000001)), ErrBadPercent)
+}
+
+func TestPeriodNumbersArePassedOnExactly(t *testing.T) {
+	c := must(NewCollector(1, math.MaxInt))
+	defer c.Close()
+	expectError(t, c.Open(-1, []string{"a"}), ErrBadPeriod)
+	for _, period := range []int64{0, math.MaxInt64 - 1, math.MaxInt64} {
+		expectError(t, c.Open(period, []string{"a"}), nil)
+	}
+	expectAccepted(t, c, "a", math.MaxInt64-1, sent(t, 0, 0))
+	expectMissing(t, c, Window{0, 0}, Owed{0, "a"})
+	expectMissing(t, c, Window{math.MaxInt64 - 1, math.MaxInt64}, Owed{math.MaxInt64, "a"})
+	expectError(t, errorIn(c.Missing(Window{0, math.MaxInt64})), ErrNotKept)
+	expectError(t, errorIn(c.Missing(Window{math.MinInt64, 0})), ErrNotKept)
+}
+
+func TestAWindowsTargetIsPassedOnExactly(t *testing.T) {
+	c := collectorOf(t, 1, "a")
+	expectAccepted(t, c, "a", 1, must(summaryOf(t, 1, 1003, 5000).Bytes())) // The first is in 1000 to 1007.
+	for target, want := range map[Target]Verdict{
+		{50, 999}: Missed, {50, 1000}: TooClose, {50, 1006}: TooClose, {50, 1007}: Met, {50.000001, 1007}: Missed,
+	} {
+		if got := must(c.Check(Window{1, 1}, target)); got != want {
+			t.Errorf("%v was %v, want %v", target, got, want)
+		}
+	}
+}
+
+func TestARetirementsNameAndPeriodArePassedOnExactly(t *testing.T) {
+	first, second := strings.Repeat("n", 299)+"1", strings.Repeat("n", 299)+"2"
+	c := collectorOf(t, math.MaxInt64, first, second)
+	expectRetired(t, c, first, math.MaxInt64, 1)
+	expectMissing(t, c, Window{math.MaxInt64, math.MaxInt64}, Owed{math.MaxInt64, second})
 }

@@ -143,3 +143,13 @@ func TestNoCallComesBetweenDrainsBytesAndItsClearing(t *testing.T) {
 		expectSame(t, fleet, summaryOf(t, 1, 5, 7))
 	})
 }
+
+// The library's edits need no memory and can't panic, so only a fault in it could abort one.
+func TestAnAbortOnlyClosesASummaryThatWasChanging(t *testing.T) {
+	abort := func(*handle) status { return 1 }
+	s := summaryOf(t, 1, 5)
+	expectError(t, s.read(abort), ErrAborted)
+	expectError(t, errorIn(s.Count()), nil)
+	expectError(t, s.edit(abort), ErrAborted)
+	expectError(t, errorIn(s.Count()), ErrClosed)
+}

@@ -1,3 +1,5 @@
+// An answer has to be true of one moment, whatever changes while its question runs.
+
 package percentiles
 
 import (

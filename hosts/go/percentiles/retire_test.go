@@ -1,8 +1,9 @@
+// Retiring a server.
+
 package percentiles
 
 import (
 	"math"
-	"strings"
 	"testing"
 )
 
@@ -88,13 +89,6 @@ func TestARetirementsFaultsAreCheckedInOrder(t *testing.T) {
 	expectError(t, errorIn(c.Retire("b", 2)), ErrNotOnRoster)
 	c.Close()
 	expectError(t, errorIn(c.Retire("a", 2)), ErrClosed)
-}
-
-func TestARetirementsNameAndPeriodArePassedOnExactly(t *testing.T) {
-	first, second := strings.Repeat("n", 299)+"1", strings.Repeat("n", 299)+"2"
-	c := collectorOf(t, math.MaxInt64, first, second)
-	expectRetired(t, c, first, math.MaxInt64, 1)
-	expectMissing(t, c, Window{math.MaxInt64, math.MaxInt64}, Owed{math.MaxInt64, second})
 }
 
 func TestRetiringASlowServerDoesNotHideWhatItReported(t *testing.T) {

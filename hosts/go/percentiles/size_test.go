@@ -1,10 +1,10 @@
+// The largest summaries and collectors.
+
 package percentiles
 
 import (
-	"bytes"
 	"fmt"
 	"math"
-	"slices"
 	"testing"
 	"time"
 )
@@ -79,23 +79,4 @@ func TestRetiringFromALargeCollector(t *testing.T) {
 		}
 		c.Close()
 	}
-}
-
-func TestAForgedLengthTakesNoMemory(t *testing.T) {
-	s := summaryOf(t, 1, 5)
-	data := must(s.Bytes())
-	const listOfOne, listWithSixByteLength = 0xa1, 0xbd
-	at := bytes.IndexByte(data, listOfOne)
-	forged := slices.Concat(data[:at], []byte{listWithSixByteLength, 0, 0, 0, 0, 0, 1}, data[at+1:len(data)-4])
-	expectError(t, s.Merge(withChecksum(forged)), ErrDamaged)
-}
-
-// The library's edits need no memory and can't panic, so only a fault in it could abort one.
-func TestAnAbortOnlyClosesASummaryThatWasChanging(t *testing.T) {
-	abort := func(*handle) status { return 1 }
-	s := summaryOf(t, 1, 5)
-	expectError(t, s.read(abort), ErrAborted)
-	expectError(t, errorIn(s.Count()), nil)
-	expectError(t, s.edit(abort), ErrAborted)
-	expectError(t, errorIn(s.Count()), ErrClosed)
 }

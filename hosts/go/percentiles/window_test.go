@@ -1,3 +1,5 @@
+// The questions about a window.
+
 package percentiles
 
 import (
@@ -27,49 +29,6 @@ func TestALateReportCompletesItsWindow(t *testing.T) {
 
 	c.Close()
 	expectCount(t, earlier, 200)
-}
-
-func TestARetriedReportCountsOnce(t *testing.T) {
-	c := collectorOf(t, 1, "a", "b")
-	expectAccepted(t, c, "a", 1, sent(t, 99, 10*ms))
-	expectAccepted(t, c, "b", 1, sent(t, 2, 900*ms))
-	if !must(c.Report("a", 1, sent(t, 99, 10*ms))) {
-		t.Error("the same bytes weren't a repeat")
-	}
-	expectCount(t, must(c.Heard(Window{1, 1})), 101)
-	expectJudged(t, c, Window{1, 1}, Missed)
-	expectError(t, errorIn(c.Report("a", 1, sent(t, 1, 10*ms))), ErrConflict)
-	expectCount(t, must(c.Heard(Window{1, 1})), 101)
-}
-
-func TestOnlyTheNewestPeriodsAreKept(t *testing.T) {
-	c, one := must(NewCollector(1, 3)), sent(t, 1, 10*ms)
-	defer c.Close()
-	for _, period := range []int64{1, 2, 4, 5} {
-		expectError(t, c.Open(period, []string{"a"}), nil)
-		expectAccepted(t, c, "a", period, one)
-	}
-	expectCount(t, must(c.Heard(Window{4, 5})), 2)
-	expectJudged(t, c, Window{4, 5}, Met)
-	expectCount(t, must(c.Heard(Window{2, 2})), 1)
-
-	for window, want := range map[Window]error{
-		{1, 2}: ErrNotKept, {2, 4}: ErrNotKept, {5, 6}: ErrNotKept, {0, math.MaxInt64}: ErrNotKept,
-		{5, 4}: ErrBackwardWindow,
-	} {
-		expectEveryQuestionRefused(t, c, window, want)
-	}
-	for period, want := range map[int64]error{
-		-1: ErrNotKept, 1: ErrNotKept, 3: ErrNotKept, 6: ErrNotOpenYet, math.MaxInt64: ErrNotOpenYet,
-	} {
-		expectError(t, errorIn(c.Report("a", period, one)), want)
-	}
-	expectError(t, c.Open(5, []string{"a"}), ErrBadPeriod)
-	expectError(t, c.Open(3, []string{"a"}), ErrBadPeriod)
-	for _, roster := range [][]string{nil, {""}, {"a", ""}, {"a", "a"}} {
-		expectError(t, c.Open(6, roster), ErrBadRoster)
-	}
-	expectCount(t, must(c.Heard(Window{2, 2})), 1)
 }
 
 func TestTheRosterMayChange(t *testing.T) {
@@ -140,18 +99,6 @@ func TestAWindowWithTooManyResponses(t *testing.T) {
 	expectSlowest(t, c, window, 0, Tally{"a", 1 << 62, 1 << 62, 1 << 62}, Tally{"b", 1 << 62, 1 << 62, 1 << 62})
 }
 
-func TestAWindowsTargetIsPassedOnExactly(t *testing.T) {
-	c := collectorOf(t, 1, "a")
-	expectAccepted(t, c, "a", 1, must(summaryOf(t, 1, 1003, 5000).Bytes())) // The first is in 1000 to 1007.
-	for target, want := range map[Target]Verdict{
-		{50, 999}: Missed, {50, 1000}: TooClose, {50, 1006}: TooClose, {50, 1007}: Met, {50.000001, 1007}: Missed,
-	} {
-		if got := must(c.Check(Window{1, 1}, target)); got != want {
-			t.Errorf("%v was %v, want %v", target, got, want)
-		}
-	}
-}
-
 func TestChangingWhatWasHeardLeavesTheCollectorAlone(t *testing.T) {
 	c := collectorOf(t, 1, "a")
 	expectAccepted(t, c, "a", 1, sent(t, 1, ms))
@@ -160,17 +107,4 @@ func TestChangingWhatWasHeardLeavesTheCollectorAlone(t *testing.T) {
 	expectCount(t, heard, 2)
 	heard.Close()
 	expectCount(t, must(c.Heard(Window{1, 1})), 1)
-}
-
-func TestAClosedCollectorRefusesCalls(t *testing.T) {
-	original := collectorOf(t, 1, "a")
-	copied := *original
-	original.Close()
-	for _, c := range []*Collector{original, &copied, {}} {
-		expectError(t, c.Open(2, []string{"a"}), ErrClosed)
-		expectError(t, errorIn(c.Report("a", 1, sent(t, 1, ms))), ErrClosed)
-		expectError(t, errorIn(c.Retire("a", 1)), ErrClosed)
-		expectEveryQuestionRefused(t, c, Window{1, 1}, ErrClosed)
-		c.Close()
-	}
 }

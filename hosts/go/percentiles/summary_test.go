@@ -1,3 +1,5 @@
+// Recording times in a summary, and asking about them.
+
 package percentiles
 
 import (
@@ -55,33 +57,6 @@ func TestZeroAndTheLongestTime(t *testing.T) {
 	}
 }
 
-func TestEveryPercentageOfSixPlacesIsExact(t *testing.T) {
-	const parts = 4 // The race detector makes this slow on one core.
-	for part := range int64(parts) {
-		t.Run("part", func(t *testing.T) {
-			t.Parallel()
-			for millionths := part; millionths <= 100e6; millionths += parts {
-				if got, ok := decimalOf(float64(millionths) / 1e6); !ok || int64(got) != millionths {
-					t.Fatalf("%d millionths became %d, %v", millionths, got, ok)
-				}
-			}
-		})
-	}
-	share := 0.07
-	if got, ok := decimalOf(share * 100); !ok || got != 7e6 {
-		t.Errorf("%v became %d, %v", share*100, got, ok)
-	}
-}
-
-func TestASeventhDecimalPlaceIsRefused(t *testing.T) {
-	for tenMillionths := int64(1); tenMillionths < 1000e6; tenMillionths += 997 {
-		if _, ok := decimalOf(float64(tenMillionths) / 1e7); ok != (tenMillionths%10 == 0) {
-			t.Fatalf("%d ten-millionths were accepted: %v", tenMillionths, ok)
-		}
-	}
-	expectError(t, errorIn(summaryOf(t, 1, 5).Percentile(99.900000000001)), ErrBadPercent)
-}
-
 func TestBadArgumentsAreRefused(t *testing.T) {
 	s := summaryOf(t, 1, 5)
 	for _, bad := range []float64{-1, 100.000001, 99.9999999, 1e-30, 1e300, math.NaN(), math.Inf(1)} {
@@ -94,6 +69,28 @@ func TestBadArgumentsAreRefused(t *testing.T) {
 	expectError(t, s.Record([]time.Duration{1, math.MinInt64}), ErrNegativeTime)
 	if count := must(s.Count()); count != 1 {
 		t.Errorf("the count became %d", count)
+	}
+}
+
+func TestARefusedTargetIsNeitherMetNorMissed(t *testing.T) {
+	open, closed := summaryOf(t, 1, 5), summaryOf(t, 1, 5)
+	closed.Close()
+	for _, refused := range []struct {
+		summary *Summary
+		target  Target
+		want    error
+	}{
+		{open, Target{Percent: math.NaN(), Limit: 5}, ErrBadPercent},
+		{open, Target{Percent: 99.9000001, Limit: 5}, ErrBadPercent},
+		{open, Target{Percent: 0, Limit: 5}, ErrBadPercent},
+		{open, Target{Percent: 99, Limit: -1}, ErrNegativeLimit},
+		{closed, Target{Percent: 99, Limit: 5}, ErrClosed},
+	} {
+		verdict, err := refused.summary.Check(refused.target)
+		expectError(t, err, refused.want)
+		if verdict != TooClose {
+			t.Errorf("%+v was refused, but also called %v", refused.target, verdict)
+		}
 	}
 }
 

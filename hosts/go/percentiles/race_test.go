@@ -1,3 +1,5 @@
+// Several goroutines that use one summary or collector at the same time.
+
 package percentiles
 
 import (
@@ -9,6 +11,58 @@ import (
 	"testing"
 	"time"
 )
+
+func TestNothingIsLostOrRepeatedBetweenGoroutines(t *testing.T) {
+	server, fleet, want := summaryOf(t, 1), summaryOf(t, 1), summaryOf(t, 1)
+	var group sync.WaitGroup
+	repeat := func(step func()) {
+		group.Add(1)
+		go func() {
+			defer group.Done()
+			for range 200 {
+				step()
+			}
+		}()
+	}
+	for worker := range 4 {
+		batch := traffic(uint64(worker), 100)
+		for range 200 {
+			expectError(t, want.Record(batch), nil)
+		}
+		repeat(func() { expectError(t, server.Record(batch), nil) })
+		repeat(func() { expectError(t, fleet.Merge(must(server.Drain())), nil) })
+		repeat(func() {
+			if count := must(fleet.Count()); count%100 != 0 {
+				t.Errorf("a count of %d has part of a batch", count)
+			}
+			must(fleet.Bytes())
+		})
+	}
+	group.Wait()
+	expectError(t, fleet.Merge(must(server.Drain())), nil)
+	expectSame(t, fleet, want)
+}
+
+func TestClosingASummaryWhileOthersAreCalling(t *testing.T) {
+	s, batch := summaryOf(t, 1), traffic(5, 1000)
+	var started, group sync.WaitGroup
+	for range 4 {
+		started.Add(1)
+		group.Add(1)
+		go func() {
+			defer group.Done()
+			err := s.Record(batch)
+			started.Done()
+			for err == nil {
+				err = errors.Join(s.Record(batch), errorIn(s.Percentile(99)))
+			}
+			expectError(t, err, ErrClosed)
+		}()
+	}
+	started.Wait()
+	s.Close()
+	group.Wait()
+}
 
 // Four goroutines each open every period and hand in every report, while asking about it.
 func TestRacingReportsAreEachAcceptedOnce(t *testing.T) {
