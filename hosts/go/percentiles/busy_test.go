@@ -3,6 +3,7 @@
 package percentiles
 
 import (
+	"runtime"
 	"testing"
 	"time"
 )
@@ -63,4 +64,36 @@ func TestAFloodOfReportsDoesNotStarveAQuestion(t *testing.T) {
 	if took := time.Since(start); took > 5*time.Second {
 		t.Errorf("it took %v", took)
 	}
+}
+
+// The question takes about 0.15 s, and the new period forgets the first one that it reads.
+func TestAPeriodOpensDuringAQuestion(t *testing.T) {
+	roster := rosterOf(400)
+	c := anHourOf(t, 60, roster, func(Owed) bool { return false })
+
+	// Stalling the question's first turn shows that it has begun, and so comes before the opening.
+	c.owner.lock.Lock()
+	judged := make(chan struct{})
+	go func() {
+		defer close(judged)
+		expectJudged(t, c, hour, Met)
+	}()
+	for c.pace.turns.TryLock() {
+		c.pace.turns.Unlock()
+		runtime.Gosched()
+	}
+	c.owner.lock.Unlock()
+	expectError(t, c.Open(60, roster), nil)
+
+	// If the question has turns left, it can't finish while those are stalled too.
+	c.owner.lock.Lock()
+	select {
+	case <-judged:
+		t.Error("the opening waited for the verdict")
+	case <-time.After(briefly):
+	}
+	c.owner.lock.Unlock()
+
+	<-judged
+	expectError(t, errorIn(c.Check(hour, usualTarget)), ErrNotKept)
 }

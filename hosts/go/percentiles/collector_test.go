@@ -45,6 +45,10 @@ func TestOnlyTheNewestPeriodsAreKept(t *testing.T) {
 	expectCount(t, must(c.Heard(Window{2, 2})), 1)
 }
 
+func TestAPeriodsNumberIsCheckedBeforeItsRoster(t *testing.T) {
+	expectError(t, collectorOf(t, 1, "a").Open(1, nil), ErrBadPeriod)
+}
+
 func TestNamesAreComparedByTheirBytes(t *testing.T) {
 	c := collectorOf(t, 1, "\xff", "a\x00b", "\xfe", "a", "A", "a\x00", "\u00e9", "e\u0301")
 	expectAccepted(t, c, "a\x00", 1, sent(t, 0, 0))
@@ -64,18 +68,14 @@ func TestAReportsFaultsAreCheckedInOrder(t *testing.T) {
 	expectError(t, errorIn(c.Report("a", 1, withChecksum([]byte("RTP2")))), ErrUnknownFormat)
 	expectError(t, errorIn(c.Report("a", 1, must(summaryOf(t, 5).Bytes()))), ErrDifferentAccuracy)
 	expectError(t, errorIn(c.Report("a", 1, sent(t, 2, ms))), ErrConflict)
-	if isRepeat, err := c.Report("a", 1, first); !isRepeat || err != nil {
-		t.Errorf("the first report's bytes gave %v, %v", isRepeat, err)
-	}
+	expectRepeat(t, c, "a", 1, first)
 }
 
 func TestARetriedReportCountsOnce(t *testing.T) {
 	c := collectorOf(t, 1, "a", "b")
 	expectAccepted(t, c, "a", 1, sent(t, 99, 10*ms))
 	expectAccepted(t, c, "b", 1, sent(t, 2, 900*ms))
-	if !must(c.Report("a", 1, sent(t, 99, 10*ms))) {
-		t.Error("the same bytes weren't a repeat")
-	}
+	expectRepeat(t, c, "a", 1, sent(t, 99, 10*ms))
 	expectCount(t, must(c.Heard(Window{1, 1})), 101)
 	expectJudged(t, c, Window{1, 1}, Missed)
 	expectError(t, errorIn(c.Report("a", 1, sent(t, 1, 10*ms))), ErrConflict)
@@ -87,6 +87,20 @@ func TestTheDaemonMayReuseAReportsBuffer(t *testing.T) {
 	expectAccepted(t, c, "a", 1, buffer)
 	copy(buffer, sent(t, 2, ms))
 	expectError(t, errorIn(c.Report("a", 1, buffer)), ErrConflict)
+}
+
+func TestACopyIsTheSameCollector(t *testing.T) {
+	original := must(NewCollector(1, 5))
+	copied := *original
+	expectError(t, original.Open(1, []string{"a", "b"}), nil)
+	expectAccepted(t, &copied, "a", 1, fastReport(t))
+	expectRepeat(t, original, "a", 1, fastReport(t))
+	expectRetired(t, &copied, "b", 1, 1)
+	expectError(t, errorIn(original.Retire("b", 1)), ErrNotOnRoster)
+	expectJudged(t, original, Window{1, 1}, Met)
+	expectJudged(t, &copied, Window{1, 1}, Met)
+	copied.Close()
+	expectEveryQuestionRefused(t, original, Window{1, 1}, ErrClosed)
 }
 
 func TestAClosedCollectorRefusesCalls(t *testing.T) {

@@ -137,6 +137,18 @@ func TestPeriodNumbersArePassedOnExactly(t *testing.T) {
 	expectError(t, errorIn(c.Missing(Window{math.MinInt64, 0})), ErrNotKept)
 }
 
+func TestTheLastPeriodNumberIsLikeAnyOther(t *testing.T) {
+	const last = math.MaxInt64
+	c, window := collectorOf(t, last, "a"), Window{last, last}
+	expectError(t, errorIn(c.Report("a", 0, fastReport(t))), ErrNotKept)
+	expectError(t, errorIn(c.Report("a", last-1, fastReport(t))), ErrNotKept)
+	expectAccepted(t, c, "a", last, fastReport(t))
+	expectJudged(t, c, window, Met)
+	expectCount(t, must(c.Heard(window)), 100)
+	expectCount(t, must(c.HeardFrom(window, "a")), 100)
+	expectSlowest(t, c, window, 250*ms, Tally{"a", 100, 0, 0})
+}
+
 func TestAWindowsTargetIsPassedOnExactly(t *testing.T) {
 	c := collectorOf(t, 1, "a")
 	expectAccepted(t, c, "a", 1, must(summaryOf(t, 1, 1003, 5000).Bytes())) // The first is in 1000 to 1007.

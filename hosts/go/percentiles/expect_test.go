@@ -39,6 +39,13 @@ func expectAccepted(t *testing.T, c *Collector, name string, period int64, data 
 	}
 }
 
+func expectRepeat(t *testing.T, c *Collector, name string, period int64, data []byte) {
+	t.Helper()
+	if isRepeat, err := c.Report(name, period, data); !isRepeat || err != nil {
+		t.Errorf("%q's repeat for %d gave %v, %v", name, period, isRepeat, err)
+	}
+}
+
 func expectRetired(t *testing.T, c *Collector, name string, first int64, want int) {
 	t.Helper()
 	if got, err := c.Retire(name, first); got != want || err != nil {

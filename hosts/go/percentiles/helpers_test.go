@@ -82,6 +82,10 @@ func sent(t testing.TB, count int, each time.Duration) []byte {
 	return must(summaryOf(t, 1, slices.Repeat([]time.Duration{each}, count)...).Bytes())
 }
 
+func fastReport(t *testing.T) []byte { return sent(t, 100, 10*ms) }
+
+func slowReport(t *testing.T) []byte { return sent(t, 3, 900*ms) }
+
 // calmReport returns the bytes of 25,000 responses like those of fleetwatch's calm fleet.
 func calmReport(t *testing.T) []byte {
 	random := rand.New(rand.NewPCG(1, 2))

@@ -8,7 +8,7 @@ import (
 )
 
 func TestAServerThatWasSwitchedOff(t *testing.T) {
-	c, fast := collectorOf(t, 1, "a", "b", "c"), sent(t, 100, 10*ms)
+	c, fast := collectorOf(t, 1, "a", "b", "c"), fastReport(t)
 	expectError(t, c.Open(2, []string{"a", "b", "c"}), nil)
 	expectError(t, c.Open(3, []string{"a", "b", "c"}), nil)
 	for _, period := range []int64{1, 2, 3} {
@@ -32,27 +32,25 @@ func TestAServerThatWasSwitchedOff(t *testing.T) {
 func TestARetiredServerStillOwesItsEarlierReports(t *testing.T) {
 	c := collectorOf(t, 1, "a", "b")
 	expectError(t, c.Open(2, []string{"a", "b"}), nil)
-	expectAccepted(t, c, "a", 1, sent(t, 100, 10*ms))
-	expectAccepted(t, c, "a", 2, sent(t, 100, 10*ms))
+	expectAccepted(t, c, "a", 1, fastReport(t))
+	expectAccepted(t, c, "a", 2, fastReport(t))
 	expectRetired(t, c, "b", 2, 1)
 	expectJudged(t, c, Window{2, 2}, Met)
 	expectJudged(t, c, Window{1, 2}, Incomplete)
 	expectMissing(t, c, Window{1, 2}, Owed{1, "b"})
 
-	expectAccepted(t, c, "b", 1, sent(t, 3, 900*ms))
+	expectAccepted(t, c, "b", 1, slowReport(t))
 	expectCount(t, must(c.Heard(Window{1, 2})), 203)
 	expectJudged(t, c, Window{1, 2}, Missed)
 }
 
 func TestTheOthersStillOweTheirReports(t *testing.T) {
 	c, window := collectorOf(t, 1, "a", "b", "c"), Window{1, 1}
-	expectAccepted(t, c, "c", 1, sent(t, 100, 10*ms))
+	expectAccepted(t, c, "c", 1, fastReport(t))
 	expectRetired(t, c, "a", 1, 1)
 	expectJudged(t, c, window, Incomplete)
 	expectMissing(t, c, window, Owed{1, "b"})
-	if !must(c.Report("c", 1, sent(t, 100, 10*ms))) {
-		t.Error("the same bytes weren't a repeat")
-	}
+	expectRepeat(t, c, "c", 1, fastReport(t))
 	expectAccepted(t, c, "b", 1, sent(t, 0, 0))
 	expectJudged(t, c, window, Met)
 	expectCount(t, must(c.Heard(window)), 100)
@@ -94,12 +92,35 @@ func TestARetirementsFaultsAreCheckedInOrder(t *testing.T) {
 func TestRetiringASlowServerDoesNotHideWhatItReported(t *testing.T) {
 	c := collectorOf(t, 1, "a", "b")
 	expectError(t, c.Open(2, []string{"a", "b"}), nil)
-	expectAccepted(t, c, "a", 1, sent(t, 100, 10*ms))
-	expectAccepted(t, c, "a", 2, sent(t, 100, 10*ms))
+	expectAccepted(t, c, "a", 1, fastReport(t))
+	expectAccepted(t, c, "a", 2, fastReport(t))
 	expectAccepted(t, c, "b", 1, sent(t, 100, 900*ms))
 	expectRetired(t, c, "b", 1, 1)
 	expectJudged(t, c, Window{1, 2}, Missed)
 	expectSlowest(t, c, Window{1, 2}, 250*ms, Tally{"b", 100, 100, 100}, Tally{"a", 200, 0, 0})
 	expectError(t, errorIn(c.Retire("b", 1)), ErrNotOnRoster)
 	expectRetired(t, c, "a", 1, 0)
+}
+
+func TestARetirementIsSentAgainOnceItsPeriodIsForgotten(t *testing.T) {
+	c, roster := must(NewCollector(1, 2)), []string{"a", "b"}
+	defer c.Close()
+	expectError(t, c.Open(1, roster), nil)
+	expectError(t, c.Open(2, roster), nil)
+	expectRetired(t, c, "b", 1, 2)
+	expectError(t, c.Open(3, roster), nil)
+	expectError(t, errorIn(c.Retire("b", 1)), ErrNotKept)
+	expectError(t, errorIn(c.Retire("b", 2)), ErrNotOnRoster)
+	expectMissing(t, c, Window{2, 3}, Owed{2, "a"}, Owed{3, "a"}, Owed{3, "b"})
+}
+
+func TestOnlyARetiredServerIsLeft(t *testing.T) {
+	c := collectorOf(t, 1, "a", "b")
+	expectAccepted(t, c, "b", 1, slowReport(t))
+	expectRetired(t, c, "b", 1, 0)
+	expectError(t, errorIn(c.Report("b", 1, fastReport(t))), ErrConflict)
+	expectRetired(t, c, "a", 1, 1)
+	expectCount(t, must(c.Heard(Window{1, 1})), 3)
+	expectJudged(t, c, Window{1, 1}, Missed)
+	expectError(t, errorIn(c.Retire("b", 1)), ErrNotOnRoster)
 }

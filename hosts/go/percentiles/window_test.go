@@ -4,14 +4,15 @@ package percentiles
 
 import (
 	"math"
+	"slices"
 	"testing"
 	"time"
 )
 
 func TestALateReportCompletesItsWindow(t *testing.T) {
 	c := collectorOf(t, 7, "c", "a", "b")
-	expectAccepted(t, c, "a", 7, sent(t, 100, 10*ms))
-	expectAccepted(t, c, "b", 7, sent(t, 100, 10*ms))
+	expectAccepted(t, c, "a", 7, fastReport(t))
+	expectAccepted(t, c, "b", 7, fastReport(t))
 	expectJudged(t, c, Window{7, 7}, Incomplete)
 	expectMissing(t, c, Window{7, 7}, Owed{7, "c"})
 	earlier := must(c.Heard(Window{7, 7}))
@@ -49,8 +50,8 @@ func TestTheRosterMayChange(t *testing.T) {
 
 func TestWhoIsSlow(t *testing.T) {
 	c := collectorOf(t, 1, "a", "b", "c", "d", "e")
-	expectAccepted(t, c, "a", 1, sent(t, 100, 10*ms))
-	expectAccepted(t, c, "b", 1, sent(t, 3, 900*ms))
+	expectAccepted(t, c, "a", 1, fastReport(t))
+	expectAccepted(t, c, "b", 1, slowReport(t))
 	expectAccepted(t, c, "c", 1, must(summaryOf(t, 1, 900*ms, 900*ms, 900*ms, 250*ms).Bytes()))
 	expectAccepted(t, c, "d", 1, sent(t, 5, 251*ms))
 
@@ -107,4 +108,40 @@ func TestChangingWhatWasHeardLeavesTheCollectorAlone(t *testing.T) {
 	expectCount(t, heard, 2)
 	heard.Close()
 	expectCount(t, must(c.Heard(Window{1, 1})), 1)
+}
+
+func TestWhatARegionHeardIsAReportForAnotherCollector(t *testing.T) {
+	region, window := collectorOf(t, 1, "a", "b"), Window{1, 1}
+	expectAccepted(t, region, "a", 1, fastReport(t))
+	expectAccepted(t, region, "b", 1, slowReport(t))
+	heard := must(region.Heard(window))
+	defer heard.Close()
+	east := must(heard.Drain())
+	expectCount(t, must(region.Heard(window)), 103)
+
+	fastAt := func(errorPercent float64) []byte {
+		return must(summaryOf(t, errorPercent, slices.Repeat([]time.Duration{10 * ms}, 100)...).Bytes())
+	}
+	c := collectorOf(t, 1, "east", "west")
+	expectAccepted(t, c, "east", 1, east)
+	expectError(t, errorIn(c.Report("west", 1, fastAt(1.5625))), ErrDifferentAccuracy)
+	expectAccepted(t, c, "west", 1, fastAt(1.5))
+	expectRepeat(t, c, "west", 1, fastAt(1))
+	expectCount(t, must(c.Heard(window)), 203)
+	expectJudged(t, c, window, Missed)
+	expectSlowest(t, c, window, 250*ms, Tally{"east", 103, 3, 3}, Tally{"west", 100, 0, 0})
+}
+
+func TestAQuestionsFaultsAreCheckedInOrder(t *testing.T) {
+	c, backward, empty := collectorOf(t, 1, "a"), Window{5, 4}, summaryOf(t, 1)
+	for target, want := range map[Target]error{
+		{1, -1}: ErrBadPercent, {101, 250 * ms}: ErrBadPercent,
+		{99, -1}: ErrNegativeLimit, {101, -1}: ErrNegativeLimit,
+	} {
+		expectError(t, errorIn(c.Check(backward, target)), want)
+		expectError(t, errorIn(empty.Check(target)), want)
+	}
+	expectError(t, errorIn(c.Slowest(backward, -1)), ErrNegativeLimit)
+	expectError(t, errorIn(c.HeardFrom(backward, "z")), ErrBackwardWindow)
+	expectError(t, errorIn(c.HeardFrom(Window{1, 2}, "z")), ErrNotKept)
 }
