@@ -46,7 +46,12 @@ var minutes = []minute{
 }
 
 func main() {
-	if err := run(os.Stdout); err != nil {
+	collector, err := percentiles.NewCollector(errorPercent, minutesKept)
+	if err != nil {
+		log.Fatal(err)
+	}
+	defer collector.Close()
+	if err := run(os.Stdout, collector); err != nil {
 		log.Fatal(err)
 	}
 }
@@ -58,7 +63,7 @@ type message struct {
 	data   []byte
 }
 
-func run(out io.Writer) error {
+func run(out io.Writer, collector *percentiles.Collector) error {
 	roster := make([]string, 40)
 	servers := make([]*percentiles.Summary, len(roster))
 	for i := range servers {
@@ -69,11 +74,6 @@ func run(out io.Writer) error {
 		defer server.Close()
 		roster[i], servers[i] = fmt.Sprintf("web%02d", i), server
 	}
-	collector, err := percentiles.NewCollector(errorPercent, minutesKept)
-	if err != nil {
-		return err
-	}
-	defer collector.Close()
 
 	fmt.Fprintf(out, "Target: %v%% of responses within %v\n", target.Percent, target.Limit)
 	random := rand.New(rand.NewPCG(1, 2))

@@ -1,5 +1,14 @@
 package main
 
+import (
+	"fmt"
+	"io"
+	"slices"
+	"testing"
+
+	"fleetwide/percentiles"
+)
+
 func Example() {
 	main()
 	// Output:
@@ -40,4 +49,35 @@ func Example() {
 	//
 	// the last 5 minutes
 	//   PAGE: incomplete, with no report from web00 in minute 4
+}
+
+// What fleetwatch prints would be the same if web39 came back and reported.
+func TestTheServerThatWasSwitchedOffIsLeftOffTheNextRoster(t *testing.T) {
+	collector, err := percentiles.NewCollector(errorPercent, minutesKept)
+	if err != nil {
+		t.Fatal(err)
+	}
+	defer collector.Close()
+	if err := run(io.Discard, collector); err != nil {
+		t.Fatal(err)
+	}
+
+	// This lists each name on the minute's roster, heard or not.
+	tallies, err := collector.Slowest(percentiles.Window{First: 7, Last: 7}, target.Limit)
+	if err != nil {
+		t.Fatal(err)
+	}
+	var roster, want []string
+	var heard int64
+	for _, tally := range tallies {
+		roster = append(roster, tally.Name)
+		heard += tally.Heard
+	}
+	slices.Sort(roster)
+	for i := range 39 {
+		want = append(want, fmt.Sprintf("web%02d", i))
+	}
+	if !slices.Equal(roster, want) || heard != 975_000 {
+		t.Errorf("minute 7 heard %d responses from %v", heard, roster)
+	}
 }
