@@ -22,7 +22,9 @@ func (s *Summary) Bytes() ([]byte, error) {
 	defer scratch.free()
 
 	var list C.percentiles_U8List
-	err = s.read(func(h *handle) status { return C.percentiles_try_Summary_to_bytes(scratch.heap, h, &list) })
+	err = s.read(func(h *handle) error {
+		return attempt(func() status { return C.percentiles_try_Summary_to_bytes(scratch.heap, h, &list) })
+	})
 	if err != nil {
 		return nil, err
 	}
@@ -39,10 +41,10 @@ func (s *Summary) Drain() ([]byte, error) {
 	defer scratch.free()
 
 	var list C.percentiles_U8List
-	err = s.prepareAndEdit(func(h *handle) error {
+	err = s.edit(func(h *handle) error {
 		return attempt(func() status { return C.percentiles_try_Summary_to_bytes(scratch.heap, h, &list) })
-	}, func(h *handle) status {
-		return C.percentiles_try_Summary_clear(nil, h)
+	}, func(h *handle) error {
+		return attempt(func() status { return C.percentiles_try_Summary_clear(nil, h) })
 	})
 	if err != nil {
 		return nil, err
@@ -60,30 +62,16 @@ func (s *Summary) Merge(data []byte) error {
 	defer scratch.free()
 
 	var message *C.percentiles_Message
-	var result C.percentiles_NothingOrProblem
-	err = s.prepareAndEdit(func(*handle) (err error) {
-		message, err = readMessage(scratch.heap, data)
+	return s.edit(func(*handle) (err error) {
+		message, err = request[C.percentiles_Message](func(result *C.percentiles_MessageOrProblem) status {
+			return C.percentiles_try_Message_read(scratch.heap, bytesOf(data), result)
+		})
 		return err
-	}, func(h *handle) status {
-		return C.percentiles_try_Summary_merge(nil, h, message, &result)
+	}, func(h *handle) error {
+		return command(func(result *C.percentiles_NothingOrProblem) status {
+			return C.percentiles_try_Summary_merge(nil, h, message, result)
+		})
 	})
-	if err == nil && result.kind != C.percentiles_NothingOrProblem_ok {
-		return errorOf(C.percentiles_Problem(result.anon0[0]))
-	}
-	return err
-}
-
-// readMessage returns a message that lasts until its heap is freed.
-func readMessage(scratch *heap, data []byte) (*C.percentiles_Message, error) {
-	var result C.percentiles_MessageOrProblem
-	err := attempt(func() status { return C.percentiles_try_Message_read(scratch, bytesOf(data), &result) })
-	if err != nil {
-		return nil, err
-	}
-	if result.kind != C.percentiles_MessageOrProblem_ok {
-		return nil, errorOf(C.percentiles_Problem(result.anon0[0]))
-	}
-	return (*C.percentiles_Message)(unsafe.Pointer(&result.anon0)), nil
 }
 
 // bytesOf lends a slice to the library for one call.

@@ -3,11 +3,6 @@ package percentiles
 // #include "lib/percentiles.h"
 import "C"
 
-import (
-	"errors"
-	"unsafe"
-)
-
 type collectorHandle = C.percentiles_Collector
 
 // A Collector keeps each server's report for the last few periods. Make one with NewCollector. Any
@@ -26,16 +21,13 @@ func NewCollector(errorPercent float64, keep int) (*Collector, error) {
 	if !ok {
 		return nil, ErrBadError
 	}
-	var result C.percentiles_CollectorOrProblem
-	err := attempt(func() status { return C.percentiles_try_Collector_new(nil, allowed, C.int64_t(keep), &result) })
+	made, err := request[collectorHandle](func(result *C.percentiles_CollectorOrProblem) status {
+		return C.percentiles_try_Collector_new(nil, allowed, C.int64_t(keep), result)
+	})
 	if err != nil {
 		return nil, err
 	}
-	if result.kind != C.percentiles_CollectorOrProblem_ok {
-		return nil, errorOf(C.percentiles_Problem(result.anon0[0]))
-	}
-	made := *(*collectorHandle)(unsafe.Pointer(&result.anon0))
-	return &Collector{newOwner(made, func(h *collectorHandle) { C.percentiles_drop_Collector(h) }), &pace{}}, nil
+	return &Collector{newOwner(*made, func(h *collectorHandle) { C.percentiles_drop_Collector(h) }), &pace{}}, nil
 }
 
 // Close frees the collector's memory without waiting for the garbage collector. Later calls return
@@ -49,8 +41,7 @@ func (c *Collector) Close() { c.close() }
 func (c *Collector) Open(period int64, roster []string) error {
 	var seats C.percentiles_Roster
 	var room C.percentiles_Room
-	var result C.percentiles_NothingOrProblem
-	err := c.change(func(h *collectorHandle) error {
+	return c.change(func(h *collectorHandle) error {
 		if err := makeRoster(roster, &seats); err != nil {
 			return err
 		}
@@ -59,15 +50,13 @@ func (c *Collector) Open(period int64, roster []string) error {
 			C.percentiles_drop_Roster(&seats)
 		}
 		return err
-	}, func(h *collectorHandle) status {
-		// This takes the roster and the room, even if it refuses the period.
-		return C.percentiles_try_Collector_open(nil, h, C.int64_t(period),
-			C.percentiles_RosterTaken{value: &seats}, C.percentiles_RoomTaken{value: &room}, &result)
+	}, func(h *collectorHandle) error {
+		return command(func(result *C.percentiles_NothingOrProblem) status {
+			// This takes the roster and the room, even if it refuses the period.
+			return C.percentiles_try_Collector_open(nil, h, C.int64_t(period),
+				C.percentiles_RosterTaken{value: &seats}, C.percentiles_RoomTaken{value: &room}, result)
+		})
 	})
-	if err == nil && result.kind != C.percentiles_NothingOrProblem_ok {
-		return errorOf(C.percentiles_Problem(result.anon0[0]))
-	}
-	return err
 }
 
 // makeRoster builds a roster outside any heap, where an aborted call would leak what it had
@@ -94,9 +83,6 @@ func makeRoster(names []string, roster *C.percentiles_Roster) error {
 	return nil
 }
 
-// errRepeat stops Report before it edits anything.
-var errRepeat = errors.New("repeat")
-
 // Report hands in a server's summary for a period, as its bytes. Reports may come late and in any
 // order. The same bytes again are a repeat, which succeeds and changes nothing.
 //
@@ -106,45 +92,40 @@ var errRepeat = errors.New("repeat")
 // period (ErrConflict). After ErrNotOpenYet, hand the report in again once its period is open.
 func (c *Collector) Report(name string, period int64, data []byte) (isRepeat bool, err error) {
 	var report C.percentiles_Report
-	var result C.percentiles_NothingOrProblem
-	err = c.change(func(h *collectorHandle) error {
-		return makeReport(h, name, period, data, &report)
-	}, func(h *collectorHandle) status {
-		return C.percentiles_try_Collector_file(nil, h, nameOf(name), C.int64_t(period),
-			C.percentiles_ReportTaken{value: &report}, &result)
+	err = c.change(func(h *collectorHandle) (err error) {
+		isRepeat, err = makeReport(h, name, period, data, &report)
+		return err
+	}, func(h *collectorHandle) error {
+		if isRepeat {
+			return nil
+		}
+		return command(func(result *C.percentiles_NothingOrProblem) status {
+			return C.percentiles_try_Collector_file(nil, h, nameOf(name), C.int64_t(period),
+				C.percentiles_ReportTaken{value: &report}, result)
+		})
 	})
-	if err == errRepeat {
-		return true, nil
-	}
-	if err == nil && result.kind != C.percentiles_NothingOrProblem_ok {
-		return false, errorOf(C.percentiles_Problem(result.anon0[0]))
-	}
-	return false, err
+	return isRepeat, err
 }
 
-// makeReport checks a server's bytes in a scratch heap, and copies the report out of it.
-func makeReport(h *collectorHandle, name string, period int64, data []byte, report *C.percentiles_Report) error {
+// makeReport checks a server's bytes in a scratch heap. Unless they're a repeat, it copies the
+// report out of that heap.
+func makeReport(h *collectorHandle, name string, period int64, data []byte, report *C.percentiles_Report) (isRepeat bool, err error) {
 	scratch, err := newScratch()
 	if err != nil {
-		return err
+		return false, err
 	}
 	defer scratch.free()
 
-	var result C.percentiles_ReportOrNoneOrProblem
-	err = attempt(func() status {
-		return C.percentiles_try_Collector_vet(scratch.heap, h, nameOf(name), C.int64_t(period), bytesOf(data), &result)
+	vetted, err := request[C.percentiles_ReportOrNone](func(result *C.percentiles_ReportOrNoneOrProblem) status {
+		return C.percentiles_try_Collector_vet(scratch.heap, h, nameOf(name), C.int64_t(period), bytesOf(data), result)
 	})
 	if err != nil {
-		return err
+		return false, err
 	}
-	if result.kind != C.percentiles_ReportOrNoneOrProblem_ok {
-		return errorOf(C.percentiles_Problem(result.anon0[0]))
-	}
-	vetted := (*C.percentiles_ReportOrNone)(unsafe.Pointer(&result.anon0))
 	if !vetted.is_some {
-		return errRepeat
+		return true, nil
 	}
-	return attempt(func() status { return C.percentiles_try_Report_duplicate(nil, &vetted.value, report) })
+	return false, attempt(func() status { return C.percentiles_try_Report_duplicate(nil, &vetted.value, report) })
 }
 
 // Retire takes a server that has been switched off out of the roster of period first, and of each
@@ -156,15 +137,15 @@ func makeReport(h *collectorHandle, name string, period int64, data []byte, repo
 // period's roster or was already retired from it (ErrNotOnRoster), and leaving a period with no names
 // (ErrBadRoster). So sending a successful retirement again never changes anything.
 func (c *Collector) Retire(name string, first int64) (writtenOff int, err error) {
-	var result C.percentiles_IntOrProblem
-	err = c.change(func(*collectorHandle) error { return nil }, func(h *collectorHandle) status {
-		return C.percentiles_try_Collector_retire(nil, h, nameOf(name), C.int64_t(first), &result)
+	var count *C.int64_t
+	err = c.change(nil, func(h *collectorHandle) (err error) {
+		count, err = request[C.int64_t](func(result *C.percentiles_IntOrProblem) status {
+			return C.percentiles_try_Collector_retire(nil, h, nameOf(name), C.int64_t(first), result)
+		})
+		return err
 	})
 	if err != nil {
 		return 0, err
 	}
-	if result.kind != C.percentiles_IntOrProblem_ok {
-		return 0, errorOf(C.percentiles_Problem(result.anon0[0]))
-	}
-	return int(*(*C.int64_t)(unsafe.Pointer(&result.anon0))), nil
+	return int(*count), nil
 }

@@ -1,25 +1,15 @@
 package percentiles
 
-// #cgo LDFLAGS: ${SRCDIR}/lib/libpercentiles.a
 // #include "lib/percentiles.h"
 import "C"
 
 import (
-	_ "embed"
-	"fmt"
+	"errors"
 	"runtime"
 	"sync"
 )
 
-// Go's cache doesn't look at an archive in LDFLAGS, so this makes it notice a new build.
-//
-//go:embed lib/libpercentiles.a
-var _ string
-
-type (
-	handle = C.percentiles_Summary
-	status = C.percentiles_TryStatus
-)
+type handle = C.percentiles_Summary
 
 // A Summary counts response times in logarithmic buckets. Make one with New. Any number of
 // goroutines may use it at once. A copy of a Summary is another name for the same one.
@@ -68,15 +58,8 @@ func (o *owner[H]) release() *H {
 	return h
 }
 
-// read makes a call that leaves the value as it is.
-func (o *owner[H]) read(call func(*H) status) error {
-	return o.whileReading(func(h *H) error {
-		return attempt(func() status { return call(h) })
-	})
-}
-
-// whileReading keeps the value as it is during some work, which may make several calls.
-func (o *owner[H]) whileReading(work func(*H) error) error {
+// read does some work that leaves the value as it is. Any number of reads may run at once.
+func (o *owner[H]) read(work func(*H) error) error {
 	if o == nil {
 		return ErrClosed
 	}
@@ -88,14 +71,10 @@ func (o *owner[H]) whileReading(work func(*H) error) error {
 	return work(o.handle)
 }
 
-// edit makes a call that changes the value. That call mustn't need memory.
-func (o *owner[H]) edit(call func(*H) status) error {
-	return o.prepareAndEdit(func(*H) error { return nil }, call)
-}
-
-// prepareAndEdit is like edit, but first does some work that may need memory, in the same step.
-// That work only reads the value, so if it fails, the value is as it was.
-func (o *owner[H]) prepareAndEdit(prepare func(*H) error, call func(*H) status) error {
+// edit changes the value in two steps, and no other call runs until both are done. The first,
+// prepare, only reads the value, so it may need memory or fail. It's nil if there's nothing to
+// prepare. The second, apply, makes the change, and mustn't need memory.
+func (o *owner[H]) edit(prepare, apply func(*H) error) error {
 	if o == nil {
 		return ErrClosed
 	}
@@ -104,23 +83,14 @@ func (o *owner[H]) prepareAndEdit(prepare func(*H) error, call func(*H) status) 
 	if o.handle == nil {
 		return ErrClosed
 	}
-	if err := prepare(o.handle); err != nil {
-		return err
+	if prepare != nil {
+		if err := prepare(o.handle); err != nil {
+			return err
+		}
 	}
-	err := attempt(func() status { return call(o.handle) })
-	if err != nil {
+	err := apply(o.handle)
+	if errors.Is(err, ErrAborted) {
 		o.release() // What an aborted call was changing mustn't be used again, or even freed.
 	}
 	return err
-}
-
-// attempt makes a call, and turns an abort into an error.
-func attempt(call func() status) error {
-	// The reason for an abort belongs to the thread.
-	runtime.LockOSThread()
-	defer runtime.UnlockOSThread()
-	if call() != C.percentiles_RETURNED {
-		return fmt.Errorf("%w: %s", ErrAborted, C.GoString(C.percentiles_stopped()))
-	}
-	return nil
 }

@@ -22,10 +22,10 @@ const (
 func finishesDuring[H any](t *testing.T, o *owner[H], other access, call func() error, wait time.Duration) bool {
 	hold := o.read
 	if other == anEdit {
-		hold = o.edit
+		hold = func(apply func(*H) error) error { return o.edit(nil, apply) }
 	}
 	done, isFinished := make(chan struct{}), false
-	expectError(t, hold(func(*H) status {
+	expectError(t, hold(func(*H) error {
 		go func() {
 			defer close(done)
 			expectError(t, call(), nil)
@@ -35,7 +35,7 @@ func finishesDuring[H any](t *testing.T, o *owner[H], other access, call func() 
 			isFinished = true
 		case <-time.After(wait):
 		}
-		return 0 // The call returned.
+		return nil
 	}), nil)
 	<-done
 	return isFinished
@@ -146,10 +146,10 @@ func TestNoCallComesBetweenDrainsBytesAndItsClearing(t *testing.T) {
 
 // The library's edits need no memory and can't panic, so only a fault in it could abort one.
 func TestAnAbortOnlyClosesASummaryThatWasChanging(t *testing.T) {
-	abort := func(*handle) status { return 1 }
+	abort := func(*handle) error { return attempt(func() status { return 1 }) }
 	s := summaryOf(t, 1, 5)
 	expectError(t, s.read(abort), ErrAborted)
 	expectError(t, errorIn(s.Count()), nil)
-	expectError(t, s.edit(abort), ErrAborted)
+	expectError(t, s.edit(nil, abort), ErrAborted)
 	expectError(t, errorIn(s.Count()), ErrClosed)
 }

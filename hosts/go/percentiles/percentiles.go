@@ -60,15 +60,13 @@ func New(errorPercent float64) (*Summary, error) {
 	if !ok {
 		return nil, ErrBadError
 	}
-	var result C.percentiles_SummaryOrProblem
-	err := attempt(func() status { return C.percentiles_try_Summary_new(nil, allowed, &result) })
+	made, err := request[handle](func(result *C.percentiles_SummaryOrProblem) status {
+		return C.percentiles_try_Summary_new(nil, allowed, result)
+	})
 	if err != nil {
 		return nil, err
 	}
-	if result.kind != C.percentiles_SummaryOrProblem_ok {
-		return nil, errorOf(C.percentiles_Problem(result.anon0[0]))
-	}
-	return own(*(*handle)(unsafe.Pointer(&result.anon0))), nil
+	return own(*made), nil
 }
 
 // Record adds a batch of response times. If any is negative, it adds none of them.
@@ -77,20 +75,19 @@ func (s *Summary) Record(times []time.Duration) error {
 		data: (*C.int64_t)(unsafe.Pointer(unsafe.SliceData(times))),
 		size: C.size_t(len(times)),
 	}
-	var result C.percentiles_NothingOrProblem
-	err := s.edit(func(h *handle) status {
-		return C.percentiles_try_Summary_record(nil, h, batch, &result)
+	return s.edit(nil, func(h *handle) error {
+		return command(func(result *C.percentiles_NothingOrProblem) status {
+			return C.percentiles_try_Summary_record(nil, h, batch, result)
+		})
 	})
-	if err == nil && result.kind != C.percentiles_NothingOrProblem_ok {
-		return errorOf(C.percentiles_Problem(result.anon0[0]))
-	}
-	return err
 }
 
 // Count returns how many response times the summary holds.
 func (s *Summary) Count() (int64, error) {
 	var count C.int64_t
-	err := s.read(func(h *handle) status { return C.percentiles_try_Summary_count(nil, h, &count) })
+	err := s.read(func(h *handle) error {
+		return attempt(func() status { return C.percentiles_try_Summary_count(nil, h, &count) })
+	})
 	return int64(count), err
 }
 
@@ -101,17 +98,16 @@ func (s *Summary) Percentile(percent float64) (Estimate, error) {
 	if !ok {
 		return Estimate{}, ErrBadPercent
 	}
-	var result C.percentiles_EstimateOrProblem
-	err := s.read(func(h *handle) status {
-		return C.percentiles_try_Summary_percentile(nil, h, share, &result)
+	var found *C.percentiles_Estimate
+	err := s.read(func(h *handle) (err error) {
+		found, err = request[C.percentiles_Estimate](func(result *C.percentiles_EstimateOrProblem) status {
+			return C.percentiles_try_Summary_percentile(nil, h, share, result)
+		})
+		return err
 	})
 	if err != nil {
 		return Estimate{}, err
 	}
-	if result.kind != C.percentiles_EstimateOrProblem_ok {
-		return Estimate{}, errorOf(C.percentiles_Problem(result.anon0[0]))
-	}
-	found := (*C.percentiles_Estimate)(unsafe.Pointer(&result.anon0))
 	return Estimate{
 		Time:    time.Duration(found.time),
 		AtLeast: time.Duration(found.at_least),
@@ -126,17 +122,23 @@ func (s *Summary) Check(target Target) (Verdict, error) {
 	if !ok {
 		return TooClose, ErrBadPercent
 	}
-	var result C.percentiles_VerdictOrProblem
-	err := s.read(func(h *handle) status {
-		return C.percentiles_try_Summary_check(nil, h, share, C.int64_t(target.Limit), &result)
+	verdict := TooClose
+	err := s.read(func(h *handle) (err error) {
+		verdict, err = requestVerdict(func(result *C.percentiles_VerdictOrProblem) status {
+			return C.percentiles_try_Summary_check(nil, h, share, C.int64_t(target.Limit), result)
+		})
+		return err
 	})
+	return verdict, err
+}
+
+// requestVerdict makes a call that judges a target. It says TooClose with any error.
+func requestVerdict(call func(*C.percentiles_VerdictOrProblem) status) (Verdict, error) {
+	verdict, err := request[C.percentiles_Verdict](call)
 	if err != nil {
 		return TooClose, err
 	}
-	if result.kind != C.percentiles_VerdictOrProblem_ok {
-		return TooClose, errorOf(C.percentiles_Problem(result.anon0[0]))
-	}
-	return Verdict(result.anon0[0]), nil
+	return Verdict(*verdict), nil
 }
 
 // decimalOf returns the decimal that a float stands for, so that 99.9 means exactly that. It

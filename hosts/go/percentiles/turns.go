@@ -61,8 +61,8 @@ const (
 	shortestPause = time.Millisecond // A shorter timer can take this long anyway.
 )
 
-// change is like prepareAndEdit, but may leave the questions paused for the changes that follow.
-func (c *Collector) change(prepare func(*collectorHandle) error, call func(*collectorHandle) status) error {
+// change is like edit, but may leave the questions paused for the changes that follow.
+func (c *Collector) change(prepare, apply func(*collectorHandle) error) error {
 	if c.owner == nil {
 		return ErrClosed
 	}
@@ -79,7 +79,7 @@ func (c *Collector) change(prepare func(*collectorHandle) error, call func(*coll
 			defer p.turns.Unlock()
 		}
 	}
-	return c.prepareAndEdit(prepare, call)
+	return c.edit(prepare, apply)
 }
 
 // resume ends a pause. Every question that's waiting then has a turn before the next change.
@@ -90,12 +90,12 @@ func (p *pace) resume() {
 	p.turns.Unlock()
 }
 
-// takeTurn is like whileReading, but sits out any pause.
+// takeTurn is like read, but sits out any pause.
 func (c *Collector) takeTurn(work func(*collectorHandle) error) error {
 	if c.owner == nil {
 		return ErrClosed
 	}
 	c.pace.turns.RLock()
 	defer c.pace.turns.RUnlock()
-	return c.whileReading(work)
+	return c.read(work)
 }
