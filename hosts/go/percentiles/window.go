@@ -4,7 +4,6 @@ package percentiles
 import "C"
 
 import (
-	"errors"
 	"time"
 	"unsafe"
 )
@@ -33,17 +32,16 @@ func (c *Collector) Missing(window Window) ([]Owed, error) {
 	}
 	defer scratch.free()
 
-	var result C.percentiles_OwedListOrProblem
-	err = c.takeTurn(func(h *collectorHandle) error {
-		return attempt(func() status { return C.percentiles_try_Collector_missing(scratch.heap, h, window.toC(), &result) })
+	var list *C.percentiles_OwedList
+	err = c.takeTurn(func(h *collectorHandle) (err error) {
+		list, err = request[C.percentiles_OwedList](func(result *C.percentiles_OwedListOrProblem) status {
+			return C.percentiles_try_Collector_missing(scratch.heap, h, window.toC(), result)
+		})
+		return err
 	})
 	if err != nil {
 		return nil, err
 	}
-	if result.kind != C.percentiles_OwedListOrProblem_ok {
-		return nil, errorOf(C.percentiles_Problem(result.anon0[0]))
-	}
-	list := (*C.percentiles_OwedList)(unsafe.Pointer(&result.anon0))
 	var missing []Owed
 	for _, owed := range unsafe.Slice(list.data, list.size) {
 		missing = append(missing, Owed{Period: int64(owed.period), Name: string(copyOf(owed.name))})
@@ -54,49 +52,24 @@ func (c *Collector) Missing(window Window) ([]Owed, error) {
 // Heard returns a new summary of the responses that everyone reported in a window, even if some
 // reports are missing. It's independent of the collector, and has to be closed.
 func (c *Collector) Heard(window Window) (*Summary, error) {
-	return c.askForSummary(func(scratch *heap, h *collectorHandle, result *C.percentiles_SumOrProblem) status {
-		return C.percentiles_try_begin_heard(scratch, h, window.toC(), result)
-	})
+	begin := func(scratch *heap, h *collectorHandle) (*sum, error) {
+		return request[sum](func(result *C.percentiles_SumOrProblem) status {
+			return C.percentiles_try_begin_heard(scratch, h, window.toC(), result)
+		})
+	}
+	return askInTurns(c, longQuestion[sum, *Summary]{begin, stepSum, summaryOfSum})
 }
 
 // HeardFrom is like Heard, for one name on any of the window's rosters. Other names give
 // ErrNotOnRoster.
 func (c *Collector) HeardFrom(window Window, name string) (*Summary, error) {
-	return c.askForSummary(func(scratch *heap, h *collectorHandle, result *C.percentiles_SumOrProblem) status {
-		return C.percentiles_try_begin_heard_from(scratch, h, window.toC(), nameOf(name), result)
-	})
+	begin := func(scratch *heap, h *collectorHandle) (*sum, error) {
+		return request[sum](func(result *C.percentiles_SumOrProblem) status {
+			return C.percentiles_try_begin_heard_from(scratch, h, window.toC(), nameOf(name), result)
+		})
+	}
+	return askInTurns(c, longQuestion[sum, *Summary]{begin, stepSum, summaryOfSum})
 }
-
-func (c *Collector) askForSummary(begin func(*heap, *collectorHandle, *C.percentiles_SumOrProblem) status) (*Summary, error) {
-	scratch, err := newScratch()
-	if err != nil {
-		return nil, err
-	}
-	defer scratch.free()
-
-	var begun C.percentiles_SumOrProblem
-	sum := (*C.percentiles_Sum)(unsafe.Pointer(&begun.anon0))
-	err = c.askInTurns(func(h *collectorHandle) error {
-		err := attempt(func() status { return begin(scratch.heap, h, &begun) })
-		if err == nil && begun.kind != C.percentiles_SumOrProblem_ok {
-			return errorOf(C.percentiles_Problem(begun.anon0[0]))
-		}
-		return err
-	}, func(h *collectorHandle, result *stepResult) status {
-		return C.percentiles_try_Sum_step(scratch.heap, sum, h, result)
-	})
-	if err != nil {
-		return nil, err
-	}
-	var made handle
-	if err := attempt(func() status { return C.percentiles_try_Sum_heard(nil, sum, &made) }); err != nil {
-		return nil, err
-	}
-	return own(made), nil
-}
-
-// errIncomplete stops Check before it reads any reports.
-var errIncomplete = errors.New("incomplete")
 
 // Check says Incomplete if any report that the window is owed is missing. Otherwise it says what
 // the summary from Heard would. It says TooClose with any error, such as a bad target.
@@ -105,47 +78,41 @@ func (c *Collector) Check(window Window, target Target) (Verdict, error) {
 	if !ok {
 		return TooClose, ErrBadPercent
 	}
-	scratch, err := newScratch()
-	if err != nil {
-		return TooClose, err
-	}
-	defer scratch.free()
-
 	limit := C.int64_t(target.Limit)
-	var begun C.percentiles_SumOrNoneOrProblem
-	sum := (*C.percentiles_SumOrNone)(unsafe.Pointer(&begun.anon0))
-	err = c.askInTurns(func(h *collectorHandle) error {
-		err := attempt(func() status {
-			return C.percentiles_try_begin_check(scratch.heap, h, window.toC(), share, limit, &begun)
+	begin := func(scratch *heap, h *collectorHandle) (*sum, error) {
+		begun, err := request[C.percentiles_SumOrNone](func(result *C.percentiles_SumOrNoneOrProblem) status {
+			return C.percentiles_try_begin_check(scratch, h, window.toC(), share, limit, result)
 		})
-		if err != nil {
-			return err
+		if err != nil || !begun.is_some {
+			return nil, err
 		}
-		if begun.kind != C.percentiles_SumOrNoneOrProblem_ok {
-			return errorOf(C.percentiles_Problem(begun.anon0[0]))
+		return &begun.value, nil
+	}
+	finish := func(_ *heap, state *sum) (Verdict, error) {
+		if state == nil { // The library begins no sum while a report is missing.
+			return Incomplete, nil
 		}
-		if !sum.is_some {
-			return errIncomplete
-		}
-		return nil
-	}, func(h *collectorHandle, result *stepResult) status {
-		return C.percentiles_try_Sum_step(scratch.heap, &sum.value, h, result)
-	})
-	if err == errIncomplete {
-		return Incomplete, nil
+		return requestVerdict(func(result *C.percentiles_VerdictOrProblem) status {
+			return C.percentiles_try_Sum_check(nil, state, share, limit, result)
+		})
 	}
-	if err != nil {
-		return TooClose, err
+	return askInTurns(c, longQuestion[sum, Verdict]{begin, stepSum, finish})
+}
+
+// A sum is the state of a question that merges reports.
+type sum = C.percentiles_Sum
+
+func stepSum(scratch *heap, state *sum, h *collectorHandle, result *stepResult) status {
+	return C.percentiles_try_Sum_step(scratch, state, h, result)
+}
+
+// summaryOfSum copies the merged reports out of the scratch heap.
+func summaryOfSum(_ *heap, state *sum) (*Summary, error) {
+	var made handle
+	if err := attempt(func() status { return C.percentiles_try_Sum_heard(nil, state, &made) }); err != nil {
+		return nil, err
 	}
-	var result C.percentiles_VerdictOrProblem
-	err = attempt(func() status { return C.percentiles_try_Sum_check(nil, &sum.value, share, limit, &result) })
-	if err != nil {
-		return TooClose, err
-	}
-	if result.kind != C.percentiles_VerdictOrProblem_ok {
-		return TooClose, errorOf(C.percentiles_Problem(result.anon0[0]))
-	}
-	return Verdict(result.anon0[0]), nil
+	return own(made), nil
 }
 
 // A Tally counts the responses that were heard from one server. The number that were really over
@@ -158,30 +125,24 @@ type Tally struct {
 // Slowest returns a Tally for each name on any of the window's rosters, heard or not. They're sorted
 // by SurelyOver and then PossiblyOver, both highest first, and then by name.
 func (c *Collector) Slowest(window Window, limit time.Duration) ([]Tally, error) {
-	scratch, err := newScratch()
-	if err != nil {
-		return nil, err
-	}
-	defer scratch.free()
-
-	var begun C.percentiles_RankingOrProblem
-	ranking := (*C.percentiles_Ranking)(unsafe.Pointer(&begun.anon0))
-	err = c.askInTurns(func(h *collectorHandle) error {
-		err := attempt(func() status {
-			return C.percentiles_try_begin_slowest(scratch.heap, h, window.toC(), C.int64_t(limit), &begun)
+	begin := func(scratch *heap, h *collectorHandle) (*ranking, error) {
+		return request[ranking](func(result *C.percentiles_RankingOrProblem) status {
+			return C.percentiles_try_begin_slowest(scratch, h, window.toC(), C.int64_t(limit), result)
 		})
-		if err == nil && begun.kind != C.percentiles_RankingOrProblem_ok {
-			return errorOf(C.percentiles_Problem(begun.anon0[0]))
-		}
-		return err
-	}, func(h *collectorHandle, result *stepResult) status {
-		return C.percentiles_try_Ranking_step(scratch.heap, ranking, h, result)
-	})
-	if err != nil {
-		return nil, err
 	}
+	return askInTurns(c, longQuestion[ranking, []Tally]{begin, stepRanking, talliesOfRanking})
+}
+
+// A ranking is the state of a question that counts each server's slow responses.
+type ranking = C.percentiles_Ranking
+
+func stepRanking(scratch *heap, state *ranking, h *collectorHandle, result *stepResult) status {
+	return C.percentiles_try_Ranking_step(scratch, state, h, result)
+}
+
+func talliesOfRanking(scratch *heap, state *ranking) ([]Tally, error) {
 	var list C.percentiles_TallyList
-	if err := attempt(func() status { return C.percentiles_try_Ranking_slowest(scratch.heap, ranking, &list) }); err != nil {
+	if err := attempt(func() status { return C.percentiles_try_Ranking_slowest(scratch, state, &list) }); err != nil {
 		return nil, err
 	}
 	var tallies []Tally

@@ -138,7 +138,11 @@ func TestAQuestionsFaultsAreCheckedInOrder(t *testing.T) {
 		{1, -1}: ErrBadPercent, {101, 250 * ms}: ErrBadPercent,
 		{99, -1}: ErrNegativeLimit, {101, -1}: ErrNegativeLimit,
 	} {
-		expectError(t, errorIn(c.Check(backward, target)), want)
+		verdict, err := c.Check(backward, target)
+		expectError(t, err, want)
+		if verdict != TooClose {
+			t.Errorf("%v was refused, but also called %v", target, verdict)
+		}
 		expectError(t, errorIn(empty.Check(target)), want)
 	}
 	expectError(t, errorIn(c.Slowest(backward, -1)), ErrNegativeLimit)
