@@ -22,7 +22,7 @@ func (s *Summary) Bytes() ([]byte, error) {
 	defer scratch.free()
 
 	var list C.percentiles_U8List
-	err = s.read(func(h *handle) error {
+	err = s.read(func(h *summaryHandle) error {
 		return attempt(func() status { return C.percentiles_try_Summary_to_bytes(scratch.heap, h, &list) })
 	})
 	if err != nil {
@@ -41,9 +41,9 @@ func (s *Summary) Drain() ([]byte, error) {
 	defer scratch.free()
 
 	var list C.percentiles_U8List
-	err = s.edit(func(h *handle) error {
+	err = s.edit(func(h *summaryHandle) error {
 		return attempt(func() status { return C.percentiles_try_Summary_to_bytes(scratch.heap, h, &list) })
-	}, func(h *handle) error {
+	}, func(h *summaryHandle) error {
 		return attempt(func() status { return C.percentiles_try_Summary_clear(nil, h) })
 	})
 	if err != nil {
@@ -62,12 +62,12 @@ func (s *Summary) Merge(data []byte) error {
 	defer scratch.free()
 
 	var message *C.percentiles_Message
-	return s.edit(func(*handle) (err error) {
+	return s.edit(func(*summaryHandle) (err error) {
 		message, err = request[C.percentiles_Message](func(result *C.percentiles_MessageOrProblem) status {
 			return C.percentiles_try_Message_read(scratch.heap, bytesOf(data), result)
 		})
 		return err
-	}, func(h *handle) error {
+	}, func(h *summaryHandle) error {
 		return command(func(result *C.percentiles_NothingOrProblem) status {
 			return C.percentiles_try_Summary_merge(nil, h, message, result)
 		})

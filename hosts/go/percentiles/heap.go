@@ -25,6 +25,7 @@ func newScratch() (*scratchHeap, error) {
 	if err != nil {
 		return nil, err
 	}
+	// The words are large enough and aligned for a heap, and one that's all zeros is empty.
 	s.heap = (*heap)(unsafe.Pointer(s.record.data))
 	return &s, nil
 }

@@ -146,7 +146,7 @@ func TestNoCallComesBetweenDrainsBytesAndItsClearing(t *testing.T) {
 
 // The library's edits need no memory and can't panic, so only a fault in it could abort one.
 func TestAnAbortOnlyClosesASummaryThatWasChanging(t *testing.T) {
-	abort := func(*handle) error { return attempt(func() status { return 1 }) }
+	abort := func(*summaryHandle) error { return attempt(func() status { return 1 }) }
 	s := summaryOf(t, 1, 5)
 	expectError(t, s.read(abort), ErrAborted)
 	expectError(t, errorIn(s.Count()), nil)

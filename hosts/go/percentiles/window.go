@@ -108,11 +108,11 @@ func stepSum(scratch *heap, state *sum, h *collectorHandle, result *stepResult) 
 
 // summaryOfSum copies the merged reports out of the scratch heap.
 func summaryOfSum(_ *heap, state *sum) (*Summary, error) {
-	var made handle
+	var made summaryHandle
 	if err := attempt(func() status { return C.percentiles_try_Sum_heard(nil, state, &made) }); err != nil {
 		return nil, err
 	}
-	return own(made), nil
+	return newSummary(made), nil
 }
 
 // A Tally counts the responses that were heard from one server. The number that were really over

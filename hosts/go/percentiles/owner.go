@@ -1,29 +1,10 @@
 package percentiles
 
-// #include "lib/percentiles.h"
-import "C"
-
 import (
 	"errors"
 	"runtime"
 	"sync"
 )
-
-type handle = C.percentiles_Summary
-
-// A Summary counts response times in logarithmic buckets. Make one with New. Any number of
-// goroutines may use it at once. A copy of a Summary is another name for the same one.
-type Summary struct {
-	*owner[handle] // This is nil if the package didn't make the summary, which then counts as closed.
-}
-
-func own(made handle) *Summary {
-	return &Summary{newOwner(made, func(h *handle) { C.percentiles_drop_Summary(h) })}
-}
-
-// Close frees the summary's memory without waiting for the garbage collector. Later calls return
-// ErrClosed, and closing it again does nothing.
-func (s *Summary) Close() { s.close() }
 
 // An owner holds the memory of one of the library's values. Callers can't reach one to copy it, so
 // that memory always has one lock, and is only freed once nothing can use it.
