@@ -78,8 +78,8 @@ func TestAPeriodOpensDuringAQuestion(t *testing.T) {
 		defer close(judged)
 		expectJudged(t, c, hour, Met)
 	}()
-	for c.pace.turns.TryLock() {
-		c.pace.turns.Unlock()
+	for c.pace.gate.TryLock() {
+		c.pace.gate.Unlock()
 		runtime.Gosched()
 	}
 	c.owner.lock.Unlock()

@@ -10,8 +10,8 @@ type collectorHandle = C.percentiles_Collector
 //
 // Changes go on while questions run, and each answer is true of one moment during its call.
 type Collector struct {
-	*owner[collectorHandle] // This is nil if NewCollector didn't make it, so it counts as closed.
-	pace                    *pace
+	owner *owner[collectorHandle] // This is nil if NewCollector didn't make it, so it counts as closed.
+	pace  *pace
 }
 
 // NewCollector returns a collector for summaries that were made for errorPercent. It keeps the
@@ -33,7 +33,7 @@ func NewCollector(errorPercent float64, keep int) (*Collector, error) {
 // Close frees the collector's memory without waiting for the garbage collector. Later calls return
 // ErrClosed, as may a question that's still running, and closing it again does nothing. Summaries
 // that it returned stay open.
-func (c *Collector) Close() { c.close() }
+func (c *Collector) Close() { c.owner.close() }
 
 // Open starts a period, whose number can't be negative and has to be above any opened before. The
 // roster has the distinct, nonempty names of the servers that owe a report for it, and needs at
@@ -41,7 +41,7 @@ func (c *Collector) Close() { c.close() }
 func (c *Collector) Open(period int64, roster []string) error {
 	var seats C.percentiles_Roster
 	var room C.percentiles_Room
-	return c.change(func(h *collectorHandle) error {
+	return c.edit(func(h *collectorHandle) error {
 		if err := makeRoster(roster, &seats); err != nil {
 			return err
 		}
@@ -92,7 +92,7 @@ func makeRoster(names []string, roster *C.percentiles_Roster) error {
 // period (ErrConflict). After ErrNotOpenYet, hand the report in again once its period is open.
 func (c *Collector) Report(name string, period int64, data []byte) (isRepeat bool, err error) {
 	var report C.percentiles_Report
-	err = c.change(func(h *collectorHandle) (err error) {
+	err = c.edit(func(h *collectorHandle) (err error) {
 		isRepeat, err = makeReport(h, name, period, data, &report)
 		return err
 	}, func(h *collectorHandle) error {
@@ -138,7 +138,7 @@ func makeReport(h *collectorHandle, name string, period int64, data []byte, repo
 // (ErrBadRoster). So sending a successful retirement again never changes anything.
 func (c *Collector) Retire(name string, first int64) (writtenOff int, err error) {
 	var count *C.int64_t
-	err = c.change(nil, func(h *collectorHandle) (err error) {
+	err = c.edit(nil, func(h *collectorHandle) (err error) {
 		count, err = request[C.int64_t](func(result *C.percentiles_IntOrProblem) status {
 			return C.percentiles_try_Collector_retire(nil, h, nameOf(name), C.int64_t(first), result)
 		})

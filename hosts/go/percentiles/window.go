@@ -33,7 +33,7 @@ func (c *Collector) Missing(window Window) ([]Owed, error) {
 	defer scratch.free()
 
 	var list *C.percentiles_OwedList
-	err = c.takeTurn(func(h *collectorHandle) (err error) {
+	err = c.read(func(h *collectorHandle) (err error) {
 		list, err = request[C.percentiles_OwedList](func(result *C.percentiles_OwedListOrProblem) status {
 			return C.percentiles_try_Collector_missing(scratch.heap, h, window.toC(), result)
 		})
