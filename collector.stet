@@ -3,9 +3,10 @@
 part proofs/windows
 
 import ./buckets { Precision }
-import ./percentiles { Count, Percent, Problem, Summary, precision_for }
+import ./outcomes { Problem }
 import ./periods { Name, Period, Queue, Room, Roster, Seat, is_roster }
 import ./report { Report, is_report }
+import ./summary { Count, Percent, Summary, precision_for }
 
 must not panic
 

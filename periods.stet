@@ -5,7 +5,7 @@
 // moved in by a call that allocates nothing.
 
 import sorted
-import ./percentiles { Problem }
+import ./outcomes { Problem }
 import ./report { Report }
 import ./wire { Entry }
 

@@ -8,8 +8,9 @@ part proofs/questions
 
 import ./buckets { Precision }
 import ./collector { Collector, Window }
-import ./percentiles { Count, Percent, Problem, Summary, Verdict, total_in, total_of, vet_target }
+import ./outcomes { Problem, Verdict }
 import ./periods { Name, Period }
+import ./summary { Count, Percent, Summary, total_in, total_of, vet_target }
 import ./tally { Tally }
 import ./wire { Entry }
 

@@ -1,7 +1,8 @@
 // A server's report, as a collector keeps it.
 
 import ./buckets { Precision }
-import ./percentiles { Count, Message, Problem, total_after, total_of }
+import ./outcomes { Problem }
+import ./summary { Count, Message, total_after, total_of }
 import ./wire { Packet }
 
 must not panic

@@ -1,8 +1,9 @@
 // Counts how many of a server's responses were over a limit.
 
 import ./buckets { Precision }
-import ./percentiles { Count, Problem, total_of }
+import ./outcomes { Problem }
 import ./periods { Name }
+import ./summary { Count, total_of }
 import ./wire { Entry, Packet }
 
 must not panic

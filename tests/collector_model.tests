@@ -3,9 +3,10 @@
 
 import random
 import ../collector { Collector, Owed, Window }
-import ../percentiles { Problem, Summary, Verdict }
+import ../outcomes { Problem, Verdict }
 import ../periods { Name, Roster, copy_name }
 import ../proved
+import ../summary { Summary }
 import ../tally { Tally }
 
 // Only the last of these is never on a roster.

@@ -1,8 +1,8 @@
 // The questions about a window.
 
 import ../collector { Collector }
-import ../percentiles { Percent, Summary }
 import ../proved
+import ../summary { Percent, Summary }
 import ./helpers {
   check, forged, hand_in, heard, heard_from, ms, open_with, ranking, sent, slowest, span,
   summary_of, verdict,

@@ -1,9 +1,10 @@
 // What the tests of a collector share.
 
 import ../collector { Collector, Window }
-import ../percentiles { Percent, Summary, Verdict }
+import ../outcomes { Verdict }
 import ../periods { Name, Roster, copy_name }
 import ../proved
+import ../summary { Percent, Summary }
 import ../tally { Tally }
 import ../wire { Entry, Packet }
 

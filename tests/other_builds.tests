@@ -5,7 +5,7 @@
 // go in which bucket, that's a new format with a new tag (wire.stet).
 
 import codec
-import ../percentiles { Message, Percent, Summary }
+import ../summary { Message, Percent, Summary }
 
 const millisecond = 1_000_000
 

@@ -115,6 +115,11 @@ test "a target that makes no sense is refused" {
   expect summary.check(100, 0) == :met
 }
 
+test "a target with two faults is refused for the first" {
+  expect Summary(1).check(1, -1) fails :bad_percent
+  expect Summary(1).check(101, -1) fails :negative_limit
+}
+
 test "a verdict agrees with the times themselves" (samples: Samples, asked: Hundredths) {
   times = times_of(samples)
   truth = true_percentile(times, asked)
