@@ -1,16 +1,22 @@
 // Keeps each server's report for the last few periods, and says which are missing.
+//
+// A call that runs out of memory loses what it was editing, and leaks what it had allocated. So
+// whatever a collector keeps is made beforehand, by calls that allocate one block each, and is then
+// moved in by a call that allocates nothing.
 
 part proofs/windows
 
 import ./buckets { Precision }
 import ./outcomes { Problem }
-import ./periods { Name, Period, Queue, Room, Roster, Seat, is_roster }
+import ./periods { Name, Period, Seat, is_roster }
+import ./queue { Queue, Room }
 import ./report { Report, is_report }
+import ./roster { Roster }
 import ./summary { Count, Percent, Summary, precision_for }
 
 must not panic
 
-// As with a Summary, no method that edits one may allocate. periods.stet says how it grows.
+// As with a Summary, no method that edits one may allocate.
 pub type Collector {
   pub readonly precision: Precision,
   pub readonly keep: Int,
@@ -56,7 +62,7 @@ export fn Collector.new(error: Percent, keep: Int) -> Collector fails Problem {
 
   precision = precision_for(error)
   if keep < 1 { fail :bad_keep }
-  Collector { precision, keep, queue: Queue {} }
+  Collector { precision, keep, queue: Queue() }
 }
 
 // Returns the periods that are kept, in order of number.
@@ -194,13 +200,13 @@ export fn Collector.file(edit self, name: [u8], number: Int, take report: Report
     is_filed((old self).periods(), @periods(), number, name, (old report).numbered(old @accepted))
   }
 
-  at = @queue.start + @find(number)
-  place = @queue.slots[at].find(name)
+  at = @find(number)
+  place = @periods()[at].find(name)
   if report.precision != @precision { fail :different_accuracy }
-  if @queue.slots[at].seats[place].report is not none { fail :conflict }
+  if @periods()[at].seats[place].report is not none { fail :conflict }
   report.set_arrival(@accepted)
   @accepted = @accepted.checked_add(1) else fail :too_many
-  @queue.slots[at].seats[place].report = report
+  @queue.item(at).seats[place].report = report
 }
 
 pub spec fn Collector.is_owed(self, number: Int, name: [u8]) -> Bool {
@@ -266,8 +272,8 @@ export fn Collector.retire(edit self, name: [u8], first: Int) -> Size fails Prob
   if later.any(period => period.would_be_emptied(name)) { fail :bad_roster }
 
   var written_off = 0
-  for at in @queue.start + from..@queue.end {
-    if @queue.slots[at].retire(name, first) { written_off += 1 }
+  for at in from..@periods().size {
+    if @queue.item(at).retire(name, first) { written_off += 1 }
   }
 
   written_off

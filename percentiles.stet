@@ -4,6 +4,7 @@
 import ./collector
 import ./memory
 import ./questions
+import ./roster
 import ./summary
 
 // A panic would cost the daemon its summary or collector.

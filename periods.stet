@@ -1,10 +1,5 @@
-// The periods that a collector keeps, and each one's roster.
-//
-// A call that runs out of memory loses what it was editing, and leaks what it had allocated. So
-// whatever a collector keeps is made beforehand, by calls that allocate one block each, and is then
-// moved in by a call that allocates nothing.
+// One period of a collector: who is on its roster, and what each of them has reported.
 
-import sorted
 import ./outcomes { Problem }
 import ./report { Report }
 import ./wire { Entry }
@@ -141,100 +136,4 @@ pub fn Period.retire(edit self, name: [u8], first: Int) -> Bool {
 
   @seats.remove(at)
   true
-}
-
-// The names for a period that's about to be opened. Each is empty until it's set.
-pub type Roster { pub readonly seats: List<Seat> }
-  claim every seat in @seats { seat.report is none }
-
-export fn Roster.new(size: Size) -> Roster {
-  claim terminates
-  claim result.seats.size == size
-
-  Roster { seats: List.filled_by(size, _ => Seat { name: [] }) }
-}
-
-// A name in the library's memory, for `Roster.set`. It's a handle, since the C header may allocate
-// to pass on a plain list.
-pub type CopiedName { pub readonly bytes: Name }
-
-export fn copy_name(name: [u8]) -> CopiedName {
-  claim terminates
-  claim result.bytes == name
-
-  CopiedName { bytes: name }
-}
-
-export fn Roster.set(edit self, at: Size, take name: CopiedName) {
-  require at < @seats.size
-  claim terminates
-  claim never allocates
-  claim identical(@seats, (old @seats).with_item_at(at, Seat { name: old name.bytes }))
-
-  @seats[at].name = take name.bytes
-}
-
-// Returns the seats in order of name, if there are one or more distinct, nonempty names.
-pub fn Roster.into_seats(take self) -> List<Seat> fails Problem {
-  claim if succeeds { is_roster(result) and is_permutation(result, old @seats) }
-  claim if succeeds {
-    every seat in result { seat.report is none }
-  }
-
-  var seats = take @seats
-  sorted.sort_unstable(edit seats, (a, b) => a.name < b.name)
-  if seats.is_empty() or seats.any(seat => seat.name.is_empty()) { fail :bad_roster }
-  for at in 1..seats.size {
-    if not (seats[at - 1].name < seats[at].name) { fail :bad_roster }
-  }
-
-  seats
-}
-
-// A queue of periods, with the oldest first. It moves along its slots, and when it reaches their
-// end, it moves to a Room.
-pub data Queue { slots: List<Period> = [], start: Size = 0, end: Size = 0 }
-  where start <= end <= slots.size
-
-// Vacant slots for a queue to move to.
-pub type Room { pub readonly slots: List<Period> }
-
-fn vacant() -> Period { Period { number: 0, seats: [] } }
-
-pub fn Queue.items(self) -> [Period] { @slots[@start..@end] }
-
-// Returns what the next `push` needs, which is usually nothing. Otherwise it's twice what's in use,
-// so that the periods seldom move.
-pub fn Queue.room(self) -> Room {
-  claim @can_push(result)
-
-  size = if @end < @slots.size { 0 } else { 2 * (@items().size + 1) }
-  Room { slots: List.filled_by(size, _ => vacant()) }
-}
-
-pub fn Queue.can_push(self, room: Room) -> Bool {
-  @end < @slots.size or @items().size < room.slots.size
-}
-
-pub fn Queue.push(edit self, take period: Period, take room: Room) {
-  require @can_push(room)
-  claim identical(@items(), (old self).items() + [period])
-
-  if @end == @slots.size {
-    var slots = take room.slots
-    size = @end - @start
-    for at in 0..size { swap(edit slots[at], edit @slots[@start + at]) }
-    self = Queue { slots, start: 0, end: size }
-  }
-
-  @slots[@end] = period
-  @end += 1
-}
-
-pub fn Queue.forget_oldest(edit self) {
-  require @start < @end
-  claim identical(@items(), (old self).items()[1..])
-
-  @slots[@start] = vacant()
-  @start += 1
 }

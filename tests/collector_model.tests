@@ -4,8 +4,9 @@
 import random
 import ../collector { Collector, Owed, Window }
 import ../outcomes { Problem, Verdict }
-import ../periods { Name, Roster, copy_name }
+import ../periods { Name }
 import ../proved
+import ../roster { Roster, copy_name }
 import ../summary { Summary }
 import ../tally { Tally }
 

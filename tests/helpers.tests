@@ -2,8 +2,9 @@
 
 import ../collector { Collector, Window }
 import ../outcomes { Verdict }
-import ../periods { Name, Roster, copy_name }
+import ../periods { Name }
 import ../proved
+import ../roster { Roster, copy_name }
 import ../summary { Percent, Summary }
 import ../tally { Tally }
 import ../wire { Entry, Packet }
