@@ -8,7 +8,7 @@ part proofs/windows
 
 import ./buckets { Precision }
 import ./outcomes { Problem }
-import ./periods { Name, Period, Seat, is_roster }
+import ./periods { Filing, Name, Period, Seat, is_roster }
 import ./queue { Queue, Room }
 import ./report { Report, is_report }
 import ./roster { Roster }
@@ -20,14 +20,15 @@ must not panic
 pub type Collector {
   pub readonly precision: Precision,
   pub readonly keep: Int,
-  // How many reports it has ever accepted.
-  pub readonly accepted: Count = 0,
+  // A collector's only clock, which is how many reports it has ever accepted. Each report and each
+  // question notes it, so that a question can leave out the reports that came after it began.
+  pub readonly moment: Count = 0,
   queue: Queue,
 } where keep >= 1
   claim @queue.items().size <= @keep and is_in_order(@queue.items())
   claim every period in @queue.items() { is_roster(period.seats) }
   claim every period in @queue.items() { period.is_at_precision(@precision) }
-  claim all_came_before(@queue.items(), @accepted)
+  claim all_came_before(@queue.items(), @moment)
 
 pub spec fn is_in_order(kept: [Period]) -> Bool {
   every later in 0..kept.size {
@@ -38,7 +39,7 @@ pub spec fn is_in_order(kept: [Period]) -> Bool {
 pub spec fn all_came_before(kept: [Period], moment: Int) -> Bool {
   every period in kept {
     every seat in period.seats {
-      if seat.report is some(report) { report.arrival < moment }
+      if seat.filing() is some(filing) { filing.moment < moment }
     }
   }
 }
@@ -57,7 +58,7 @@ export fn Collector.new(error: Percent, keep: Int) -> Collector fails Problem {
   claim succeeds == (0.01 <= error <= 100 and keep >= 1)
   claim if succeeds { result.precision == Summary(error).precision }
   claim if succeeds {
-    result.keep == keep and result.accepted == 0 and result.periods().is_empty()
+    result.keep == keep and result.moment == 0 and result.periods().is_empty()
   }
 
   precision = precision_for(error)
@@ -98,7 +99,7 @@ export fn Collector.open(edit self, number: Int, take roster: Roster, take room:
   claim terminates
   claim never allocates
   claim if fails { identical(self, old self) }
-  claim @precision == old @precision and @keep == old @keep and @accepted == old @accepted
+  claim @precision == old @precision and @keep == old @keep and @moment == old @moment
 
   spec before = (old self).periods()
 
@@ -113,7 +114,7 @@ export fn Collector.open(edit self, number: Int, take roster: Roster, take room:
     @periods().last() is some(opened)
       and opened.number == number
       and is_permutation(opened.seats, old roster.seats)
-      and every seat in opened.seats { seat.report is none }
+      and every seat in opened.seats { seat.is_owed() }
   }
 
   if not @is_to_come(number) { fail :bad_period }
@@ -164,8 +165,8 @@ export fn Collector.vet(self, name: [u8], number: Int, data: [u8]) -> Report? fa
       if period.number == number and seat.name == name {
         if not is_report(data, @precision) {
           fails and not (fails :conflict)
-        } else if seat.report is some(earlier) {
-          if earlier.bytes == data { succeeds and result is none } else { fails :conflict }
+        } else if seat.filing() is some(earlier) {
+          if earlier.report.bytes == data { succeeds and result is none } else { fails :conflict }
         } else {
           succeeds
             and result is some(fresh)
@@ -180,8 +181,8 @@ export fn Collector.vet(self, name: [u8], number: Int, data: [u8]) -> Report? fa
   period = @period(number)
   seat = period.seats[period.find(name)]
   report = Report.read(data, @precision)
-  first = seat.report else return report
-  if first.bytes != data { fail :conflict }
+  first = seat.filing() else return report
+  if first.report.bytes != data { fail :conflict }
   none
 }
 
@@ -194,42 +195,44 @@ export fn Collector.file(edit self, name: [u8], number: Int, take report: Report
   claim succeeds
     == (old report.precision == @precision
       and (old self).is_owed(number, name)
-      and old @accepted < Int.max_value())
-  claim if succeeds { @accepted == old @accepted + 1 }
+      and old @moment < Int.max_value())
+  claim if succeeds { @moment == old @moment + 1 }
   claim if succeeds {
-    is_filed((old self).periods(), @periods(), number, name, (old report).numbered(old @accepted))
+    is_filed((old self).periods(), @periods(), number, name, Filing {
+      report: old report,
+      moment: old @moment,
+    })
   }
 
   at = @find(number)
   place = @periods()[at].find(name)
   if report.precision != @precision { fail :different_accuracy }
-  if @periods()[at].seats[place].report is not none { fail :conflict }
-  report.set_arrival(@accepted)
-  @accepted = @accepted.checked_add(1) else fail :too_many
-  @queue.item(at).seats[place].report = report
+  if not @periods()[at].seats[place].is_owed() { fail :conflict }
+  filing = Filing { report, moment: @moment }
+  @moment = @moment.checked_add(1) else fail :too_many
+  @queue.item(at).seats[place].standing = :heard(filing)
 }
 
 pub spec fn Collector.is_owed(self, number: Int, name: [u8]) -> Bool {
   any period in @periods() {
-    period.number == number
-      and any seat in period.seats { seat.name == name and seat.report is none }
+    period.number == number and any seat in period.seats { seat.name == name and seat.is_owed() }
   }
 }
 
-// Whether the only difference is that this name's seat in this period has this report.
+// Whether the only difference is that this name's seat in this period has this filing.
 pub spec fn is_filed(
   before: [Period],
   after: [Period],
   number: Int,
   name: [u8],
-  report: Report,
+  filing: Filing,
 ) -> Bool {
   after.size == before.size and every at, period in before {
     after[at].number == period.number
       and after[at].seats.size == period.seats.size
       and every place, seat in period.seats {
         if period.number == number and seat.name == name {
-          identical(after[at].seats[place], Seat { name: seat.name, report })
+          identical(after[at].seats[place], Seat { name: seat.name, standing: :heard(filing) })
         } else {
           identical(after[at].seats[place], seat)
         }
@@ -244,7 +247,7 @@ export fn Collector.retire(edit self, name: [u8], first: Int) -> Size fails Prob
   claim terminates
   claim never allocates
   claim if fails { identical(self, old self) }
-  claim @precision == old @precision and @keep == old @keep and @accepted == old @accepted
+  claim @precision == old @precision and @keep == old @keep and @moment == old @moment
 
   spec before = (old self).periods()
 
@@ -267,8 +270,7 @@ export fn Collector.retire(edit self, name: [u8], first: Int) -> Size fails Prob
 
   from = @find(first)
   later = @periods()[from..]
-  place = later[0].find(name)
-  if later[0].seats[place].report is some(report) and report.is_retired_from { fail :not_on_roster }
+  later[0].vet_retirement(name)
   if later.any(period => period.would_be_emptied(name)) { fail :bad_roster }
 
   var written_off = 0
@@ -327,14 +329,14 @@ export fn Collector.missing(self, window: Window) -> List<Owed> fails Problem {
   claim if succeeds {
     result == @within(window).flat_map(period => {
       period.seats
-        .filter(seat => seat.report is none)
+        .filter(seat => seat.is_owed())
         .map(seat => Owed { period: period.number, name: seat.name })
     })
   }
 
   @periods_in(window).flat_map(period => {
     period.seats.filter_map(seat => {
-      if seat.report is none { Owed { period: period.number, name: seat.name } } else { none }
+      if seat.is_owed() { Owed { period: period.number, name: seat.name } } else { none }
     })
   })
 }
@@ -343,7 +345,7 @@ export fn Collector.missing(self, window: Window) -> List<Owed> fails Problem {
 pub spec fn Collector.is_complete(self, window: Window) -> Bool {
   every period in @periods() {
     if window.has(period.number) {
-      every seat in period.seats { seat.report is not none }
+      every seat in period.seats { not seat.is_owed() }
     }
   }
 }

@@ -2,6 +2,7 @@
 
 import ./outcomes { Problem }
 import ./report { Report }
+import ./summary { Count }
 import ./wire { Entry }
 
 must not panic
@@ -9,8 +10,28 @@ must not panic
 // A server's name, which needn't be text.
 pub type Name = List<u8>
 
-// A server's place on one period's roster, and its report once that has come.
-pub data Seat { name: Name, report: Report? = none }
+// A server's place on one period's roster.
+pub data Seat { name: Name, standing: Standing = :owed }
+
+pub type Standing =
+  // The server's report hasn't come.
+  | owed
+  | heard(Filing)
+  // It was heard, and then retired with this period as the first. Its seat stays, since its report
+  // has to count, so only this case shows that the same retirement would be a repeat.
+  | heard_and_retired(Filing)
+
+// A report that was accepted, and the collector's moment just before it was.
+pub data Filing { report: Report, moment: Count }
+
+pub fn Seat.is_owed(self) -> Bool { @standing is :owed }
+
+pub fn Seat.filing(self) -> read Filing? {
+  match @standing {
+    :owed => none
+    :heard(filing) | :heard_and_retired(filing) => filing
+  }
+}
 
 // Whether the seat is this name's. No name stands for everyone.
 pub fn Seat.is_for(self, only: [u8]?) -> Bool {
@@ -20,16 +41,15 @@ pub fn Seat.is_for(self, only: [u8]?) -> Bool {
 
 // The buckets that a seat adds to a question about one name, or about everyone.
 pub spec fn Seat.entries(self, only: [u8]?) -> [Entry] {
-  if (only is none or only == @name) and @report is some(report) {
-    report.packet.entries
+  if (only is none or only == @name) and @filing() is some(filing) {
+    filing.report.packet.entries
   } else {
     []
   }
 }
 
-// A moment is how many reports the collector had accepted.
 pub spec fn Seat.was_heard_at(self, moment: Int) -> Bool {
-  @report is some(report) and report.arrival < moment
+  @filing() is some(filing) and filing.moment < moment
 }
 
 pub spec fn Seat.entries_at(self, moment: Int, only: [u8]?) -> [Entry] {
@@ -53,12 +73,12 @@ pub spec fn Period.lists(self, name: [u8]) -> Bool {
 }
 
 pub spec fn Period.is_owed(self, name: [u8]) -> Bool {
-  any seat in @seats { seat.name == name and seat.report is none }
+  any seat in @seats { seat.name == name and seat.is_owed() }
 }
 
 // The seats that are left once this name's missing report is written off.
 pub spec fn Period.seats_without(self, name: [u8]) -> [Seat] {
-  @seats.filter(seat => seat.name != name or seat.report is not none)
+  @seats.filter(seat => seat.name != name or not seat.is_owed())
 }
 
 // The seats that are left once this name is retired from period `first` on.
@@ -73,8 +93,8 @@ pub spec fn Period.seats_after(self, name: [u8], first: Int) -> [Seat] {
 }
 
 pub spec fn Seat.marked_if(self, name: [u8]) -> Seat {
-  if @name == name and @report is some(report) {
-    Seat { ..self, report: report.marked() }
+  if @name == name and @standing is :heard(filing) {
+    Seat { ..self, standing: :heard_and_retired(filing) }
   } else {
     self
   }
@@ -90,7 +110,7 @@ pub spec fn Period.entries_at(self, moment: Int, only: [u8]?) -> [Entry] {
 
 pub spec fn Period.is_at_precision(self, precision: Int) -> Bool {
   every seat in @seats {
-    if seat.report is some(report) { report.precision == precision }
+    if seat.filing() is some(filing) { filing.report.precision == precision }
   }
 }
 
@@ -108,8 +128,17 @@ pub fn Period.find(self, name: [u8]) -> Size fails Problem {
 // Whether the name is on the roster, and hasn't already been retired from this period.
 pub spec fn Period.is_serving(self, name: [u8]) -> Bool {
   any seat in @seats {
-    seat.name == name and not (seat.report is some(report) and report.is_retired_from)
+    seat.name == name and seat.standing is not :heard_and_retired(_)
   }
+}
+
+// Refuses a retirement from this period on if the name isn't on the roster, or if it's a repeat.
+// The two look alike, since `retire` either takes the name's seat away or marks it.
+pub fn Period.vet_retirement(self, name: [u8]) fails Problem {
+  proved require is_roster(@seats)
+  claim if @is_serving(name) { succeeds } else { fails :not_on_roster }
+
+  if @seats[@find(name)].standing is :heard_and_retired(_) { fail :not_on_roster }
 }
 
 // Whether this is the roster's only name, and its report is missing.
@@ -117,7 +146,7 @@ pub fn Period.would_be_emptied(self, name: [u8]) -> Bool {
   proved require is_roster(@seats)
   claim result == (@seats_without(name).size == 0)
 
-  @seats.size == 1 and @seats[0].name == name and @seats[0].report is none
+  @seats.size == 1 and @seats[0].name == name and @seats[0].is_owed()
 }
 
 // Takes a name off the roster if its report is missing, and returns whether it did.
@@ -128,12 +157,19 @@ pub fn Period.retire(edit self, name: [u8], first: Int) -> Bool {
   claim is_roster(@seats)
 
   at = @find(name) catch _ { return false }
-  if edit @seats[at].report is some(report) {
-    // The name stays, so only this mark shows that the retirement has been made.
-    if @number == first { report.mark_retired() }
-    return false
+  if @seats[at].is_owed() {
+    @seats.remove(at)
+    return true
   }
 
-  @seats.remove(at)
-  true
+  if @number == first { @seats[at].mark_retired() }
+  false
+}
+
+fn Seat.mark_retired(edit self) {
+  // The filing is moved to its new case, since a copy would allocate.
+  @standing = match replace(edit @standing, :owed) {
+    :owed => :owed
+    :heard(filing) | :heard_and_retired(filing) => :heard_and_retired(filing)
+  }
 }

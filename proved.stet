@@ -5,7 +5,7 @@ part proved_questions, proved_windows, proved_retiring, proofs/ranks, proofs/rep
 import ./buckets { Precision, Time }
 import ./collector { Collector, Owed, Window, is_filed, is_in_order, is_retired }
 import ./outcomes { Problem, Verdict }
-import ./periods { Name, Period, is_roster }
+import ./periods { Filing, Name, Period, is_roster }
 import ./questions { Ranking, Sum, entries_in, has_just_the_names, is_listed, is_sum_of }
 import ./report { Report, is_report }
 import ./roster { Roster }

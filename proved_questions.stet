@@ -10,11 +10,11 @@ part of proved
 // Whether `now` still has what `asked` had heard, for each of those periods that it keeps.
 pub spec fn follows(now: Collector, asked: Collector) -> Bool {
   now.precision == asked.precision
-    and now.accepted >= asked.accepted
+    and now.moment >= asked.moment
     and (every before in asked.periods() { not now.could_open(before.number) })
     and every before in asked.periods() {
       every after in now.periods() {
-        if after.number == before.number { recalls(after, before, asked.accepted) }
+        if after.number == before.number { recalls(after, before, asked.moment) }
       }
     }
 }
@@ -29,12 +29,12 @@ pub spec fn recalls(after: Period, before: Period, moment: Int) -> Bool {
 pub proof fn a_collector_follows_itself(asked: Collector) {
   claim follows(asked, asked)
 
-  prove every period in asked.periods() { recalls(period, period, asked.accepted) } by {
-    all_is_heard_by_now(period, asked.accepted, none)
+  prove every period in asked.periods() { recalls(period, period, asked.moment) } by {
+    all_is_heard_by_now(period, asked.moment, none)
     prove every name: Name {
-      period.entries_at(asked.accepted, name) == period.entries(name)
+      period.entries_at(asked.moment, name) == period.entries(name)
     } by {
-      all_is_heard_by_now(period, asked.accepted, name)
+      all_is_heard_by_now(period, asked.moment, name)
     }
   }
 }
@@ -64,8 +64,8 @@ pub fn a_report_disturbs_no_question(
   claim result
 
   spec before = now
-  spec filed = report.numbered(now.accepted)
-  spec moment = asked.accepted
+  spec filed = Filing { report, moment: now.moment }
+  spec moment = asked.moment
   now.file(name, number, report) catch _ { return proof_only(follows(now, asked)) }
   prove every at, period in before.periods() {
     keeps_the_past(period, now.periods()[at], moment)
@@ -92,7 +92,7 @@ pub fn a_retirement_disturbs_no_question(
   claim result
 
   spec before = now
-  spec moment = asked.accepted
+  spec moment = asked.moment
   _ = now.retire(name, first) catch _ { return proof_only(follows(now, asked)) }
   prove every at, period in before.periods() {
     keeps_the_past(period, now.periods()[at], moment)

@@ -58,7 +58,7 @@ pub fn hand_in(edit collector: Collector, name: [u8], number: Int, data: [u8]) -
     fails Problem {
   spec is_new = is_report(data, old collector.precision)
     and (old collector).is_owed(number, name)
-    and old collector.accepted < Int.max_value()
+    and old collector.moment < Int.max_value()
 
   // A report that's owed is always accepted, and nothing else changes anything.
   claim (succeeds and not result) == is_new
@@ -88,7 +88,7 @@ pub fn a_report_counts_once_in_each_window_that_has_it(
 
   spec before = collector.periods()
   spec is_counted = collector.is_owed(number, name)
-    and collector.accepted < Int.max_value()
+    and collector.moment < Int.max_value()
     and server.precision == collector.precision
     and window.has(number)
     and (only is none or only == name)
@@ -98,7 +98,7 @@ pub fn a_report_counts_once_in_each_window_that_has_it(
   }
 
   report = vetted else return proof_only(not is_counted)
-  spec filed = report.numbered(collector.accepted)
+  spec filed = Filing { report, moment: collector.moment }
   collector.file(name, number, report.duplicate()) catch _ { return proof_only(not is_counted) }
   proof filing_adds_entries(before, collector.periods(), number, name, filed, window, only)
   proof_only(has_heard(collector, window, only, if is_counted { earlier + times } else { earlier }))

@@ -1,8 +1,8 @@
 // The questions that read a window's reports, which can take seconds.
 //
 // A host begins one, and then calls `step` for each period, and may change the collector between
-// those calls. The answer is about the moment when it began: a report that came since has a later
-// number, and one that was there stays until its period is forgotten.
+// those calls. The answer is about the moment when it began: a report that came since was filed at
+// that moment or a later one, and one that was there stays until its period is forgotten.
 
 part proofs/questions
 
@@ -25,14 +25,14 @@ fn Progress.new(collector: Collector, window: Window) -> Progress fails Problem 
   claim if succeeds { result.is_at(collector, window, 0) }
 
   oldest = collector.periods_in(window)[0]
-  Progress { moment: collector.accepted, read_up_to: oldest.number - 1, last: window.last }
+  Progress { moment: collector.moment, read_up_to: oldest.number - 1, last: window.last }
 }
 
 pub fn Progress.is_done(self) -> Bool { @read_up_to >= @last }
 
 // Whether it's a question about this collector's window, and has read this many periods.
 pub spec fn Progress.is_at(self, asked: Collector, window: Window, done: Int) -> Bool {
-  @moment == asked.accepted and @last == window.last and @read_up_to == window.first + done - 1
+  @moment == asked.moment and @last == window.last and @read_up_to == window.first + done - 1
 }
 
 // The buckets of each report in these periods, from one name or from everyone.
@@ -113,7 +113,7 @@ export fn begin_check(collector: Collector, window: Window, percent: Percent, li
 
   vet_target(percent, limit)
   kept = collector.periods_in(window)
-  if kept.any(period => period.seats.any(seat => seat.report is none)) { return none }
+  if kept.any(period => period.seats.any(seat => seat.is_owed())) { return none }
   begin_heard(collector, window)
 }
 
@@ -162,8 +162,8 @@ fn add_up(edit summary: Summary, period: Period, moment: Int, only: [u8]?) fails
     invariant has_gained(old summary, entries_before(period, moment, only, place), summary)
 
     proof a_part_is_no_larger(period, moment, only, place)
-    if seat.is_for(only) and seat.report is some(report) and report.arrival < moment {
-      summary.merge(report.message())
+    if seat.is_for(only) and seat.filing() is some(filing) and filing.moment < moment {
+      summary.merge(filing.report.message())
     }
   }
 }
@@ -331,10 +331,10 @@ fn tally_up(
     }
 
     proof a_part_is_no_larger(period, moment, seat.name, place)
-    if seat.report is some(report) and report.arrival < moment {
+    if seat.filing() is some(filing) and filing.moment < moment {
       // Only a host that passed another collector could have a name with no tally.
       edit tally = tallies.get(seat.name) else fail :not_on_roster
-      tally.add(report.message().packet, limit)
+      tally.add(filing.report.message().packet, limit)
     }
   }
 }

@@ -1,8 +1,8 @@
-// A server's report, as a collector keeps it.
+// A server's report, once its bytes have been checked.
 
 import ./buckets { Precision }
 import ./outcomes { Problem }
-import ./summary { Count, Message, total_after, total_of }
+import ./summary { Message, total_after, total_of }
 import ./wire { Packet }
 
 must not panic
@@ -11,13 +11,8 @@ must not panic
 // of the memory of their Message, and a repeat can only be recognized by them.
 pub type Report {
   pub readonly bytes: List<u8>,
-  // How many reports the collector had accepted before this one.
-  pub readonly arrival: Count = 0,
-  // The fields from here on share one word, since every name on a roster has room for a Report.
   pub readonly precision: u8,
   pub readonly packet: ProofOnly<Packet>,
-  // Whether its server has been retired, with this report's period as the first.
-  pub readonly is_retired_from: Bool = false,
 }
   claim wire.decode(@bytes) == @packet and @packet.precision == @precision
 
@@ -43,22 +38,6 @@ pub fn Report.message(self) -> Message {
 
   Message.read(@bytes) catch _ { never }
 }
-
-pub fn Report.set_arrival(edit self, arrival: Count) {
-  claim identical(self, (old self).numbered(arrival))
-
-  @arrival = arrival
-}
-
-pub spec fn Report.numbered(self, arrival: Count) -> Report { Report { ..self, arrival } }
-
-pub fn Report.mark_retired(edit self) {
-  claim identical(self, (old self).marked())
-
-  @is_retired_from = true
-}
-
-pub spec fn Report.marked(self) -> Report { Report { ..self, is_retired_from: true } }
 
 // Copies a report out of the memory that it was read in. That's a single allocation.
 export fn Report.duplicate(self) -> Report {

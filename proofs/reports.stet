@@ -15,7 +15,7 @@ proof fn opening_keeps_entries(before: [Period], after: [Period], window: Window
   require is_in_order(before), is_in_order(after), 1 <= after.size <= before.size + 1
   require identical(after[..after.size - 1], before[before.size + 1 - after.size..])
   require every period in before { period.number < after[after.size - 1].number }
-  require every seat in after[after.size - 1].seats { seat.report is none }
+  require every seat in after[after.size - 1].seats { seat.is_owed() }
   claim if after[0].number <= window.first {
     entries_within(after, window, only) == entries_within(before, window, only)
   }
@@ -37,7 +37,7 @@ spec fn adds(before: [Entry], added: [Entry], after: [Entry]) -> Bool {
 }
 
 proof fn filling_a_seat_adds_entries(before: Period, after: Period, place: Int, only: [u8]?) {
-  require 0 <= place < before.seats.size == after.seats.size, before.seats[place].report is none
+  require 0 <= place < before.seats.size == after.seats.size, before.seats[place].is_owed()
   require every other, seat in before.seats {
     other == place or identical(after.seats[other], seat)
   }
@@ -70,20 +70,23 @@ proof fn filing_adds_entries(
   after: [Period],
   number: Int,
   name: [u8],
-  report: Report,
+  filing: Filing,
   window: Window,
   only: [u8]?,
 ) {
   require is_in_order(before), every period in before { is_roster(period.seats) }
-  require is_filed(before, after, number, name, report)
+  require is_filed(before, after, number, name, filing)
   require any period in before {
-    period.number == number
-      and any seat in period.seats { seat.name == name and seat.report is none }
+    period.number == number and any seat in period.seats { seat.name == name and seat.is_owed() }
   }
 
   claim adds(
     entries_within(before, window, only),
-    if window.has(number) and (only is none or only == name) { report.packet.entries } else { [] },
+    if window.has(number) and (only is none or only == name) {
+      filing.report.packet.entries
+    } else {
+      []
+    },
     entries_within(after, window, only),
   )
 
@@ -119,7 +122,7 @@ proof fn retiring_keeps_entries(
 spec fn owed_in(kept: [Period]) -> [Owed] {
   kept.flat_map(period => {
     period.seats
-      .filter(seat => seat.report is none)
+      .filter(seat => seat.is_owed())
       .map(seat => Owed { period: period.number, name: seat.name })
   })
 }

@@ -20,7 +20,7 @@ proof fn a_step_recalls_its_period(now: Collector, asked: Collector, window: Win
   require follows(now, asked), asked.covers(window), 0 <= at < asked.within(window).size
   claim every period in now.periods() {
     if period.number == window.first + at {
-      recalls(period, asked.within(window)[at], asked.accepted)
+      recalls(period, asked.within(window)[at], asked.moment)
     }
   }
 
@@ -40,7 +40,7 @@ proof fn one_more_period(kept: [Period], at: Int, only: [u8]?) {
 }
 
 proof fn all_is_heard_by_now(period: Period, moment: Int, only: [u8]?) {
-  require every seat in period.seats { seat.report is none or seat.was_heard_at(moment) }
+  require every seat in period.seats { seat.is_owed() or seat.was_heard_at(moment) }
   claim period.entries_at(moment, only) == period.entries(only)
 
   flat_map_same(
@@ -62,12 +62,10 @@ spec fn keeps_the_past(before: Period, after: Period, moment: Int) -> Bool {
 }
 
 proof fn still_follows(before: Collector, after: Collector, asked: Collector) {
-  require follows(before, asked),
-    after.precision == before.precision,
-    after.accepted >= before.accepted
+  require follows(before, asked), after.precision == before.precision, after.moment >= before.moment
   require after.periods().size == before.periods().size
   require every at, period in before.periods() {
-    keeps_the_past(period, after.periods()[at], asked.accepted)
+    keeps_the_past(period, after.periods()[at], asked.moment)
   }
 
   claim follows(after, asked)
@@ -78,16 +76,16 @@ proof fn filing_keeps_the_past(
   after: [Period],
   number: Int,
   name: [u8],
-  report: Report,
+  filing: Filing,
   at: Int,
   moment: Int,
   only: [u8]?,
 ) {
-  require is_filed(before, after, number, name, report),
+  require is_filed(before, after, number, name, filing),
     0 <= at < before.size,
-    report.arrival >= moment
+    filing.moment >= moment
   require every seat in before[at].seats {
-    before[at].number != number or seat.name != name or seat.report is none
+    before[at].number != number or seat.name != name or seat.is_owed()
   }
 
   claim after[at].entries_at(moment, only) == before[at].entries_at(moment, only)
@@ -125,12 +123,12 @@ proof fn retiring_keeps_a_periods_entries(
   } else {
     filter_flat_map(
       before.seats,
-      seat => seat.name != name or seat.report is not none,
+      seat => seat.name != name or not seat.is_owed(),
       seat => seat.entries(only),
     )
     filter_flat_map(
       before.seats,
-      seat => seat.name != name or seat.report is not none,
+      seat => seat.name != name or not seat.is_owed(),
       seat => seat.entries_at(moment, only),
     )
   }

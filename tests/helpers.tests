@@ -50,7 +50,7 @@ pub fn hand_in(edit collector: Collector, name: Str, number: Int, data: [u8]) ->
 // Returns each period's names, with the bytes of any report.
 pub fn contents(collector: Collector) -> List<(Int, Name, List<u8>?)> {
   collector.periods().flat_map(period => {
-    period.seats.map(seat => (period.number, seat.name, seat.report?.bytes))
+    period.seats.map(seat => (period.number, seat.name, seat.filing()?.report.bytes))
   })
 }
 
