@@ -198,7 +198,7 @@ export fn Collector.file(edit self, name: [u8], number: Int, take report: Report
       and old @moment < Int.max_value())
   claim if succeeds { @moment == old @moment + 1 }
   claim if succeeds {
-    is_filed((old self).periods(), @periods(), number, name, Filing {
+    differs_by_filing((old self).periods(), @periods(), number, name, Filing {
       report: old report,
       moment: old @moment,
     })
@@ -220,7 +220,7 @@ pub spec fn Collector.is_owed(self, number: Int, name: [u8]) -> Bool {
 }
 
 // Whether the only difference is that this name's seat in this period has this filing.
-pub spec fn is_filed(
+pub spec fn differs_by_filing(
   before: [Period],
   after: [Period],
   number: Int,
@@ -253,7 +253,7 @@ export fn Collector.retire(edit self, name: [u8], first: Int) -> Size fails Prob
 
   claim if not (old self).keeps(first) {
     fails :not_kept
-  } else if not any period in before { period.number == first and period.is_serving(name) } {
+  } else if not any period in before { period.number == first and period.lists_unretired(name) } {
     fails :not_on_roster
   } else if any period in before {
     period.number >= first and period.seats_without(name).size == 0
@@ -263,7 +263,7 @@ export fn Collector.retire(edit self, name: [u8], first: Int) -> Size fails Prob
     succeeds
   }
 
-  claim if succeeds { is_retired(before, @periods(), name, first) }
+  claim if succeeds { differs_by_retirement(before, @periods(), name, first) }
   claim if succeeds {
     result == before.count(period => period.number >= first and period.is_owed(name))
   }
@@ -282,7 +282,12 @@ export fn Collector.retire(edit self, name: [u8], first: Int) -> Size fails Prob
 }
 
 // Whether the only difference is this name's retirement from period `first` on.
-pub spec fn is_retired(before: [Period], after: [Period], name: [u8], first: Int) -> Bool {
+pub spec fn differs_by_retirement(
+  before: [Period],
+  after: [Period],
+  name: [u8],
+  first: Int,
+) -> Bool {
   after.size == before.size and every at, period in before {
     after[at].number == period.number
       and identical(after[at].seats, period.seats_after(name, first))

@@ -126,7 +126,7 @@ pub fn Period.find(self, name: [u8]) -> Size fails Problem {
 }
 
 // Whether the name is on the roster, and hasn't already been retired from this period.
-pub spec fn Period.is_serving(self, name: [u8]) -> Bool {
+pub spec fn Period.lists_unretired(self, name: [u8]) -> Bool {
   any seat in @seats {
     seat.name == name and seat.standing is not :heard_and_retired(_)
   }
@@ -136,7 +136,7 @@ pub spec fn Period.is_serving(self, name: [u8]) -> Bool {
 // The two look alike, since `retire` either takes the name's seat away or marks it.
 pub fn Period.vet_retirement(self, name: [u8]) fails Problem {
   proved require is_roster(@seats)
-  claim if @is_serving(name) { succeeds } else { fails :not_on_roster }
+  claim if @lists_unretired(name) { succeeds } else { fails :not_on_roster }
 
   if @seats[@find(name)].standing is :heard_and_retired(_) { fail :not_on_roster }
 }

@@ -3,7 +3,9 @@
 part proved_questions, proved_windows, proved_retiring, proofs/ranks, proofs/reports, proofs/steps
 
 import ./buckets { Precision, Time }
-import ./collector { Collector, Owed, Window, is_filed, is_in_order, is_retired }
+import ./collector {
+  Collector, Owed, Window, differs_by_filing, is_in_order, differs_by_retirement,
+}
 import ./outcomes { Problem, Verdict }
 import ./periods { Filing, Name, Period, is_roster }
 import ./questions { Ranking, Sum, entries_in, has_just_the_names, is_listed, is_sum_of }
@@ -208,8 +210,8 @@ pub proof fn a_verdict_is_given_if_it_can_be(
 // makes. It assumes nothing about any summary, so it holds even if a definition above says too
 // little.
 
-// Each server records its times and sends them as bytes, and a collector merges those in turn.
-pub fn collected(error: Percent, servers: [List<Int>]) -> Summary fails Problem {
+// Each server records its times and sends them as bytes, and one summary merges those in turn.
+pub fn fleet_summary(error: Percent, servers: [List<Int>]) -> Summary fails Problem {
   claim succeeds == is_acceptable(error, all_of(servers))
   claim if succeeds {
     was_made_for(result, error) and summarizes(result, all_of(servers))
@@ -245,9 +247,9 @@ pub proof fn a_fleets_percentile_is_within_the_error(
   require 0 <= percent <= 100
 
   spec truth = nearest_rank(all_of(servers), percent)
-  spec estimate = collected(error, servers).percentile(percent)
+  spec estimate = fleet_summary(error, servers).percentile(percent)
 
-  claim collected(error, servers).count() == all_of(servers).size
+  claim fleet_summary(error, servers).count() == all_of(servers).size
   claim estimate.at_least <= truth <= estimate.at_most
   claim (estimate.time - truth).abs() * 100_000_000 <= truth * error.units
 
@@ -257,14 +259,14 @@ pub proof fn a_fleets_percentile_is_within_the_error(
 
   the_percentile_is_the_nearest_rank(all_of(servers), percent, truth)
   a_percentile_is_within_the_error(
-    collected(error, servers),
+    fleet_summary(error, servers),
     error,
     all_of(servers),
     percent,
     truth,
   )
 
-  fleet = collected(error, servers)
+  fleet = fleet_summary(error, servers)
   bucket = fleet.percentile_bucket(percent)
   width = buckets.highest(fleet.precision, bucket) - buckets.lowest(fleet.precision, bucket)
   buckets.is_narrow(fleet.precision, bucket)
@@ -284,7 +286,7 @@ pub proof fn a_fleets_verdict_can_be_trusted(
 
   spec truth = nearest_rank(all_of(servers), percent)
 
-  claim match collected(error, servers).check(percent, limit) {
+  claim match fleet_summary(error, servers).check(percent, limit) {
     :met => truth <= limit
     :missed => truth > limit
     :too_close => (limit - truth).abs() * 100_000_000 <= 2 * truth * error.units
@@ -295,7 +297,7 @@ pub proof fn a_fleets_verdict_can_be_trusted(
 }
 
 // However the times were shared among the servers, and whichever order those were merged in, the
-// collector ends up with the summary that recording them all in one place would give.
+// fleet's summary is the one that recording them all in one place would give.
 pub fn merging_is_like_recording_in_one_place(
   error: Percent,
   servers: [List<Int>],
@@ -306,7 +308,7 @@ pub fn merging_is_like_recording_in_one_place(
 
   var in_one_place = Summary(error)
   in_one_place.record(times)
-  fleet = collected(error, servers)
+  fleet = fleet_summary(error, servers)
 
   // Both are summaries of the same times.
   proof order_makes_no_difference(in_one_place, times, fleet, all_of(servers))

@@ -1,6 +1,6 @@
 // The laws about a fleet, on times that can be checked by hand.
 test "the fleet that the laws are about gives the answers that they promise" {
-  fleet = collected(1, [[1003, 40], [], [20, 30]])
+  fleet = fleet_summary(1, [[1003, 40], [], [20, 30]])
   expect fleet.count() == 4
   expect fleet.percentile(50).time == 30
   expect fleet.check(75, 40) == :met

@@ -129,7 +129,9 @@ fn as_found(asked: Collector, later: [Collector], at: Int) -> read Collector {
   if at < later.size { later[at] } else { asked }
 }
 
-fn add_up(edit sum: Sum, asked: Collector, later: [Collector], window: Window) fails Problem {
+// Takes a sum's steps, as a host does, with the collector as each step finds it.
+fn take_every_step(edit sum: Sum, asked: Collector, later: [Collector], window: Window)
+    fails Problem {
   proved require all_follow(later, asked), asked.covers(window), sum.is_new(asked, window)
 
   spec kept = asked.within(window)
@@ -170,7 +172,7 @@ pub fn heard(asked: Collector, later: [Collector], window: Window) -> Summary fa
   }
 
   var sum = questions.begin_heard(asked, window)
-  add_up(edit sum, asked, later, window)
+  take_every_step(edit sum, asked, later, window)
   sum.heard()
 }
 
@@ -190,7 +192,7 @@ pub fn heard_from(asked: Collector, later: [Collector], window: Window, name: [u
   }
 
   var sum = questions.begin_heard_from(asked, window, name)
-  add_up(edit sum, asked, later, window)
+  take_every_step(edit sum, asked, later, window)
   sum.heard()
 }
 
@@ -220,7 +222,7 @@ pub fn check(
   }
 
   var sum = questions.begin_check(asked, window, percent, limit) else return :incomplete
-  add_up(edit sum, asked, later, window)
+  take_every_step(edit sum, asked, later, window)
   sum.check(percent, limit)
 }
 

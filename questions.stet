@@ -141,7 +141,7 @@ export fn Sum.step(edit self, collector: Collector) -> Bool fails Problem {
   }
 
   @progress.read_up_to += 1
-  add_up(edit @summary, collector.period(@progress.read_up_to), @progress.moment, @only)
+  merge_period(edit @summary, collector.period(@progress.read_up_to), @progress.moment, @only)
   @progress.is_done()
 }
 
@@ -149,7 +149,7 @@ pub spec fn Progress.is_one_past(self, before: Progress) -> Bool {
   @moment == before.moment and @last == before.last and @read_up_to == before.read_up_to + 1
 }
 
-fn add_up(edit summary: Summary, period: Period, moment: Int, only: [u8]?) fails Problem {
+fn merge_period(edit summary: Summary, period: Period, moment: Int, only: [u8]?) fails Problem {
   spec added = period.entries_at(moment, only)
 
   claim if period.is_at_precision(old summary.precision) {
@@ -277,7 +277,7 @@ export fn Ranking.step(edit self, collector: Collector) -> Bool fails Problem {
 
   @progress.read_up_to += 1
   period = collector.period(@progress.read_up_to)
-  tally_up(edit @tallies, proof_only(collector.precision), @limit, period, @progress.moment)
+  tally_period(edit @tallies, proof_only(collector.precision), @limit, period, @progress.moment)
   @progress.is_done()
 }
 
@@ -311,7 +311,7 @@ pub spec fn has_tallied(
   }
 }
 
-fn tally_up(
+fn tally_period(
   edit tallies: Map<Name, Tally>,
   precision: ProofOnly<Precision>,
   limit: Int,

@@ -75,7 +75,7 @@ proof fn filing_adds_entries(
   only: [u8]?,
 ) {
   require is_in_order(before), every period in before { is_roster(period.seats) }
-  require is_filed(before, after, number, name, filing)
+  require differs_by_filing(before, after, number, name, filing)
   require any period in before {
     period.number == number and any seat in period.seats { seat.name == name and seat.is_owed() }
   }
@@ -107,7 +107,7 @@ proof fn retiring_keeps_entries(
   window: Window,
   only: [u8]?,
 ) {
-  require is_retired(before, after, name, first)
+  require differs_by_retirement(before, after, name, first)
   claim entries_within(after, window, only) == entries_within(before, window, only)
 
   if before.size > 0 {

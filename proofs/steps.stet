@@ -81,7 +81,7 @@ proof fn filing_keeps_the_past(
   moment: Int,
   only: [u8]?,
 ) {
-  require is_filed(before, after, number, name, filing),
+  require differs_by_filing(before, after, number, name, filing),
     0 <= at < before.size,
     filing.moment >= moment
   require every seat in before[at].seats {

@@ -22,7 +22,7 @@ const times: List<Int> = [
   Int.max_value(),
 ]
 
-// What a server sent for those times, and what a collector made of it.
+// What a server sent for those times, and what the summary that merged it answered.
 table Sent | error: Percent | p50: Int   | p80: Int    | p90: Int      | hex: Str {
   coarsest | 100            | 12_582_911 | 201_326_591 | 3_221_225_471 | "5254503182e096abed00a8024f7c45e4000107011401181803181a01181c01182001183f0172f68770"
   coarse   | 5              | 11_796_479 | 180_355_071 | 2_483_027_967 | "5254503182e096abed04a8024f7c45e400011838011909010119460103196601011985010119c2010119bf03016c1b04c8"
