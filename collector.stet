@@ -4,7 +4,7 @@
 // whatever a collector keeps is made beforehand, by calls that allocate one block each, and is then
 // moved in by a call that allocates nothing.
 
-part proofs/windows
+part proofs/collector
 
 import ./buckets { Precision }
 import ./outcomes { Problem }

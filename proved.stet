@@ -1,6 +1,7 @@
 // The rules in NOTES.md, stated about the response times themselves, which a summary doesn't keep.
 
-part proved_questions, proved_windows, proved_retiring, proofs/ranks, proofs/reports, proofs/steps
+part proved_questions, proved_windows, proved_retiring
+part proofs/proved, proofs/proved_questions, proofs/proved_windows, proofs/proved_retiring
 
 import ./buckets { Precision, Time }
 import ./collector {

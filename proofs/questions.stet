@@ -1,4 +1,4 @@
-// Lemmas about the seats that a step has read so far.
+// Lemmas for questions.stet, about the seats that a step has read so far.
 
 part of questions
 

@@ -1,4 +1,4 @@
-// Lemmas about the run of periods that a window picks out.
+// Lemmas for collector.stet, about the run of periods that a window picks out.
 
 part of collector
 

@@ -1,4 +1,5 @@
-// Lemmas that connect a question's steps to the collector as it was when the question began.
+// Lemmas for proved_questions.stet, which connect a question's steps to the collector as it was
+// when the question began.
 
 part of proved
 

@@ -1,4 +1,4 @@
-// Lemmas that connect a summary's running totals to the ranks of its times.
+// Lemmas for proved.stet, which connect a summary's running totals to the ranks of its times.
 
 part of proved
 

@@ -1,4 +1,4 @@
-// Lemmas that connect a collector's reports to the times in them.
+// Lemmas for proved_windows.stet, which connect a collector's reports to the times in them.
 
 part of proved
 
@@ -115,24 +115,6 @@ proof fn retiring_keeps_entries(
     retiring_keeps_entries(before[..last], after[..last], name, first, window, only)
     retiring_keeps_a_periods_entries(before[last], after[last], name, first, 0, only)
     entries_around(before, last, window, only)
-  }
-}
-
-// The claim of `Collector.missing` has this list.
-spec fn owed_in(kept: [Period]) -> [Owed] {
-  kept.flat_map(period => {
-    period.seats
-      .filter(seat => seat.is_owed())
-      .map(seat => Owed { period: period.number, name: seat.name })
-  })
-}
-
-proof fn only_what_is_owed_is_listed(kept: [Period], name: [u8], first: Int) {
-  require every period in kept { period.number < first or not period.is_owed(name) }
-  claim every owed in owed_in(kept) { owed.name != name or owed.period < first }
-
-  if kept.size > 0 {
-    only_what_is_owed_is_listed(kept[..kept.size - 1], name, first)
   }
 }
 
