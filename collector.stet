@@ -114,7 +114,7 @@ export fn Collector.open(edit self, number: Int, take roster: Roster, take room:
     @periods().last() is some(opened)
       and opened.number == number
       and is_permutation(opened.seats, old roster.seats)
-      and every seat in opened.seats { seat.is_owed() }
+      and every seat in opened.seats { seat.standing is :owed }
   }
 
   if not @is_to_come(number) { fail :bad_period }
@@ -207,7 +207,7 @@ export fn Collector.file(edit self, name: [u8], number: Int, take report: Report
   at = @find(number)
   place = @periods()[at].find(name)
   if report.precision != @precision { fail :different_accuracy }
-  if not @periods()[at].seats[place].is_owed() { fail :conflict }
+  if @periods()[at].seats[place].standing is not :owed { fail :conflict }
   filing = Filing { report, moment: @moment }
   @moment = @moment.checked_add(1) else fail :too_many
   @queue.item(at).seats[place].standing = :heard(filing)
@@ -215,7 +215,8 @@ export fn Collector.file(edit self, name: [u8], number: Int, take report: Report
 
 pub spec fn Collector.is_owed(self, number: Int, name: [u8]) -> Bool {
   any period in @periods() {
-    period.number == number and any seat in period.seats { seat.name == name and seat.is_owed() }
+    period.number == number
+      and any seat in period.seats { seat.name == name and seat.standing is :owed }
   }
 }
 
@@ -334,14 +335,14 @@ export fn Collector.missing(self, window: Window) -> List<Owed> fails Problem {
   claim if succeeds {
     result == @within(window).flat_map(period => {
       period.seats
-        .filter(seat => seat.is_owed())
+        .filter(seat => seat.standing is :owed)
         .map(seat => Owed { period: period.number, name: seat.name })
     })
   }
 
   @periods_in(window).flat_map(period => {
     period.seats.filter_map(seat => {
-      if seat.is_owed() { Owed { period: period.number, name: seat.name } } else { none }
+      if seat.standing is :owed { Owed { period: period.number, name: seat.name } } else { none }
     })
   })
 }
@@ -350,7 +351,7 @@ export fn Collector.missing(self, window: Window) -> List<Owed> fails Problem {
 pub spec fn Collector.is_complete(self, window: Window) -> Bool {
   every period in @periods() {
     if window.has(period.number) {
-      every seat in period.seats { not seat.is_owed() }
+      every seat in period.seats { seat.standing is not :owed }
     }
   }
 }

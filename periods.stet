@@ -24,9 +24,13 @@ pub type Standing =
 // A report that was accepted, and the collector's moment just before it was.
 pub data Filing { report: Report, moment: Count }
 
-pub fn Seat.is_owed(self) -> Bool { @standing is :owed }
-
 pub fn Seat.filing(self) -> read Filing? {
+  // The code and its spec functions both call this, so a slip here would change them alike.
+  claim (result is none) == (@standing is :owed)
+  claim if result is some(found) {
+    identical(@standing, :heard(found)) or identical(@standing, :heard_and_retired(found))
+  }
+
   match @standing {
     :owed => none
     :heard(filing) | :heard_and_retired(filing) => filing
@@ -73,12 +77,12 @@ pub spec fn Period.lists(self, name: [u8]) -> Bool {
 }
 
 pub spec fn Period.is_owed(self, name: [u8]) -> Bool {
-  any seat in @seats { seat.name == name and seat.is_owed() }
+  any seat in @seats { seat.name == name and seat.standing is :owed }
 }
 
 // The seats that are left once this name's missing report is written off.
 pub spec fn Period.seats_without(self, name: [u8]) -> [Seat] {
-  @seats.filter(seat => seat.name != name or not seat.is_owed())
+  @seats.filter(seat => seat.name != name or seat.standing is not :owed)
 }
 
 // The seats that are left once this name is retired from period `first` on.
@@ -146,7 +150,7 @@ pub fn Period.would_be_emptied(self, name: [u8]) -> Bool {
   proved require is_roster(@seats)
   claim result == (@seats_without(name).size == 0)
 
-  @seats.size == 1 and @seats[0].name == name and @seats[0].is_owed()
+  @seats.size == 1 and @seats[0].name == name and @seats[0].standing is :owed
 }
 
 // Takes a name off the roster if its report is missing, and returns whether it did.
@@ -157,7 +161,7 @@ pub fn Period.retire(edit self, name: [u8], first: Int) -> Bool {
   claim is_roster(@seats)
 
   at = @find(name) catch _ { return false }
-  if @seats[at].is_owed() {
+  if @seats[at].standing is :owed {
     @seats.remove(at)
     return true
   }

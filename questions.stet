@@ -113,7 +113,7 @@ export fn begin_check(collector: Collector, window: Window, percent: Percent, li
 
   vet_target(percent, limit)
   kept = collector.periods_in(window)
-  if kept.any(period => period.seats.any(seat => seat.is_owed())) { return none }
+  if kept.any(period => period.seats.any(seat => seat.standing is :owed)) { return none }
   begin_heard(collector, window)
 }
 

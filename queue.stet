@@ -54,7 +54,7 @@ pub fn Queue.push(edit self, take period: Period, take room: Room) {
 }
 
 pub fn Queue.forget_oldest(edit self) {
-  require @start < @end
+  require not @items().is_empty()
   claim identical(@items(), (old self).items()[1..])
 
   @slots[@start] = vacant()

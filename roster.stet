@@ -9,7 +9,7 @@ must not panic
 
 // The names for a period that's about to be opened. Each is empty until it's set.
 pub type Roster { pub readonly seats: List<Seat> }
-  claim every seat in @seats { seat.is_owed() }
+  claim every seat in @seats { seat.standing is :owed }
 
 export fn Roster.new(size: Size) -> Roster {
   claim terminates
@@ -42,7 +42,7 @@ export fn Roster.set(edit self, at: Size, take name: CopiedName) {
 pub fn Roster.into_seats(take self) -> List<Seat> fails Problem {
   claim if succeeds { is_roster(result) and is_permutation(result, old @seats) }
   claim if succeeds {
-    every seat in result { seat.is_owed() }
+    every seat in result { seat.standing is :owed }
   }
 
   var seats = take @seats

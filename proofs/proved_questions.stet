@@ -41,7 +41,7 @@ proof fn one_more_period(kept: [Period], at: Int, only: [u8]?) {
 }
 
 proof fn all_is_heard_by_now(period: Period, moment: Int, only: [u8]?) {
-  require every seat in period.seats { seat.is_owed() or seat.was_heard_at(moment) }
+  require every seat in period.seats { seat.standing is :owed or seat.was_heard_at(moment) }
   claim period.entries_at(moment, only) == period.entries(only)
 
   flat_map_same(
@@ -86,7 +86,7 @@ proof fn filing_keeps_the_past(
     0 <= at < before.size,
     filing.moment >= moment
   require every seat in before[at].seats {
-    before[at].number != number or seat.name != name or seat.is_owed()
+    before[at].number != number or seat.name != name or seat.standing is :owed
   }
 
   claim after[at].entries_at(moment, only) == before[at].entries_at(moment, only)
@@ -124,12 +124,12 @@ proof fn retiring_keeps_a_periods_entries(
   } else {
     filter_flat_map(
       before.seats,
-      seat => seat.name != name or not seat.is_owed(),
+      seat => seat.name != name or seat.standing is not :owed,
       seat => seat.entries(only),
     )
     filter_flat_map(
       before.seats,
-      seat => seat.name != name or not seat.is_owed(),
+      seat => seat.name != name or seat.standing is not :owed,
       seat => seat.entries_at(moment, only),
     )
   }

@@ -6,7 +6,7 @@ part of proved
 spec fn owed_in(kept: [Period]) -> [Owed] {
   kept.flat_map(period => {
     period.seats
-      .filter(seat => seat.is_owed())
+      .filter(seat => seat.standing is :owed)
       .map(seat => Owed { period: period.number, name: seat.name })
   })
 }

@@ -15,7 +15,7 @@ proof fn opening_keeps_entries(before: [Period], after: [Period], window: Window
   require is_in_order(before), is_in_order(after), 1 <= after.size <= before.size + 1
   require identical(after[..after.size - 1], before[before.size + 1 - after.size..])
   require every period in before { period.number < after[after.size - 1].number }
-  require every seat in after[after.size - 1].seats { seat.is_owed() }
+  require every seat in after[after.size - 1].seats { seat.standing is :owed }
   claim if after[0].number <= window.first {
     entries_within(after, window, only) == entries_within(before, window, only)
   }
@@ -37,7 +37,7 @@ spec fn adds(before: [Entry], added: [Entry], after: [Entry]) -> Bool {
 }
 
 proof fn filling_a_seat_adds_entries(before: Period, after: Period, place: Int, only: [u8]?) {
-  require 0 <= place < before.seats.size == after.seats.size, before.seats[place].is_owed()
+  require 0 <= place < before.seats.size == after.seats.size, before.seats[place].standing is :owed
   require every other, seat in before.seats {
     other == place or identical(after.seats[other], seat)
   }
@@ -77,7 +77,8 @@ proof fn filing_adds_entries(
   require is_in_order(before), every period in before { is_roster(period.seats) }
   require differs_by_filing(before, after, number, name, filing)
   require any period in before {
-    period.number == number and any seat in period.seats { seat.name == name and seat.is_owed() }
+    period.number == number
+      and any seat in period.seats { seat.name == name and seat.standing is :owed }
   }
 
   claim adds(
